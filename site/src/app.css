@@ -1,0 +1,26 @@
+.app { min-height: 100dvh; background: var(--paper); }
+
+.masthead {
+  display: flex;
+  align-items: center;
+  gap: 0.5rem 1.5rem;
+  padding: 0.6rem 1.25rem;
+  background: var(--sky-top);
+  color: var(--starlight);
+}
+
+h1 { margin: 0; font-size: 1.3rem; font-style: italic; white-space: nowrap; color: var(--gold); }
+
+main { position: relative; }
+
+/* The month's name hangs in the sky, where only the very highest throws reach it. */
+.billing {
+  position: absolute;
+  inset: 0 0 auto;
+  text-align: center;
+  color: var(--starlight);
+  pointer-events: none;
+}
+
+.billing h2 { margin: 0; font-size: 2.4rem; line-height: 1.15; color: inherit; }
+.billing p { margin: 0; font: italic 1.05rem var(--font-heading); color: inherit; }

@@ -1,0 +1,36 @@
+// Where things go in the picture.
+//
+// The month is one long strip, with a column for each date. Column 0 is the eve of the month, where
+// the juggler waits. Catches are made at y = 0, so the sky is negative and the calendar positive.
+
+pub const day_width = 40.0
+pub const ground = 70.0
+pub const page_height = 62.0
+pub const bottom = 192.0
+
+// `sky` is the height of the highest throw.
+pub data Layout { columns: Int, sky: F64 }
+
+pub const panorama = Layout { columns: 33, sky: 250.0 }
+
+// The part of the strip that one picture shows.
+pub data Row { key first: Int, layout: Layout }
+
+pub fn Layout.rows(self, last_date: Int) -> List<Row> {
+  List.filled_by(last_date / @columns + 1, i => Row { first: i * @columns, layout: self })
+}
+
+pub fn Row.last(self) -> Int { @first + @layout.columns - 1 }
+
+pub fn Row.has(self, date: Int) -> Bool { @first <= date <= @last() }
+
+pub fn Row.view_box(self) -> Text {
+  // There's room above the highest arc for the thing that rides on it.
+  top = -@layout.sky - 18.0
+  "{F64(@first) * day_width} {top} {F64(@layout.columns) * day_width} {bottom - top}"
+}
+
+// A time is in days, so 2.5 is halfway from the catch on the 2nd to the catch on the 3rd.
+pub fn x_at(time: F64) -> F64 { (time + 0.5) * day_width }
+
+pub fn x_of(date: Int) -> F64 { x_at(F64(date)) }

@@ -1,0 +1,33 @@
+// The calendar's pages, and the tags that hang from those with an appointment.
+import ../rules/calendar { Month }
+import ../rules/puzzle { Appointment }
+import ./layout { ground, page_height, x_of }
+import ./things { Drawing }
+
+pub view DayPage(month: Month, date: Int) {
+  live weekday = month.weekday(date)
+
+  <g
+    class="page"
+    class.weekend={@weekday is :saturday | :sunday}
+    data-date={date}
+    transform="translate({x_of(date)} {ground})"
+  >
+    <rect class="sheet" x="-18.5" width="37" height={page_height} rx="3"/>
+    <path class="band" d="M -18.5 14 v -11 q 0 -3 3 -3 h 31 q 3 0 3 3 v 11 z"/>
+    <text class="weekday" y="10.5">{@weekday.short}</text>
+    <text class="date" y="30">"{date}"</text>
+  </g>
+}
+
+pub view Tag(appointment: Appointment) {
+  <g
+    class="tag"
+    data-date={appointment.date}
+    transform="translate({x_of(appointment.date)} {ground + page_height})"
+  >
+    <path class="label" d="M 0 1 l 17 11 v 26 q 0 4 -4 4 h -26 q -4 0 -4 -4 v -26 z"/>
+    <g transform="translate(0 25)"><Drawing thing={appointment.thing} scale={0.85}/></g>
+    <text class="occasion" y="55">{appointment.occasion}</text>
+  </g>
+}

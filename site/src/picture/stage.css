@@ -1,0 +1,16 @@
+.strip {
+  overflow: clip;
+  background: linear-gradient(var(--sky-top), var(--sky-middle) 48%, var(--sky-low) 78%);
+}
+
+/* On a wide window the picture stops growing, and the ground runs on past its edges. */
+svg {
+  display: block;
+  width: 100%;
+  max-width: clamp(1100px, (100dvh - 290px) * 2.87, 1900px);
+  margin-inline: auto;
+  overflow: visible;
+  user-select: none;
+}
+
+.ground { fill: var(--paper); }
