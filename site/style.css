@@ -22,3 +22,7 @@
 }
 
 body { color: var(--ink); background: var(--paper); }
+
+h1, h2, h3 { font-family: var(--font-heading); letter-spacing: 0; }
+h3 { margin: 0 0 0.5rem; font-size: 1.2rem; font-weight: 700; }
+h3 small { color: var(--faded-ink); font-size: 0.95rem; font-style: italic; font-weight: 400; }

@@ -1,9 +1,12 @@
+import ./desk/throws { Throws }
+import ./game { game }
 import ./picture/stage { Stage }
 import ./rules/calendar { Month }
 import ./rules/year
 
 view Page() {
   live month = Month.january
+  live current = game(year.puzzle_for(@month))
 
   <div class="app light">
     <header class="masthead"><h1>"Thrown Into Next Week"</h1></header>
@@ -12,7 +15,8 @@ view Page() {
         <h2>{@month.title}</h2>
         <p>{year.introduction(@month)}</p>
       </hgroup>
-      <Stage puzzle={year.puzzle_for(@month)}/>
+      <Stage game={@current}/>
+      <div class="desk"><Throws game={@current}/></div>
     </main>
   </div>
 }

@@ -24,6 +24,9 @@ pub fn Row.last(self) -> Int { @first + @layout.columns - 1 }
 
 pub fn Row.has(self, date: Int) -> Bool { @first <= date <= @last() }
 
+// Whether any of an arc between these dates is in the row.
+pub fn Row.crosses(self, from: Int, to: Int) -> Bool { from <= @last() and to >= @first }
+
 pub fn Row.view_box(self) -> Text {
   // There's room above the highest arc for the thing that rides on it.
   top = -@layout.sky - 18.0

@@ -12,3 +12,27 @@ pub data Pattern { heights: List<Height> } where 1 <= @heights.size <= longest_p
 pub fn Pattern.place_on(self, date: Int) -> Int { (date - 1).floor_mod(@heights.size) }
 
 pub fn Pattern.height_on(self, date: Int) -> Height { @heights[@place_on(date)] }
+
+pub fn Pattern.is_full(self) -> Bool { @heights.size == longest_pattern }
+
+// The edits below do nothing if they'd leave the list empty, too long, or with an impossible throw.
+
+pub fn Pattern.with_height(self, place: Int, height: Int) -> Pattern {
+  allowed = Height.of(height) else return self
+  var heights = @heights
+  if 0 <= place < heights.size { heights[place] = allowed }
+  Pattern { heights }
+}
+
+pub fn Pattern.with_added(self, height: Int) -> Pattern {
+  allowed = Height.of(height) else return self
+  if @is_full() { return self }
+  Pattern { heights: @heights + [allowed] }
+}
+
+pub fn Pattern.without(self, place: Int) -> Pattern {
+  if @heights.size == 1 or not (0 <= place < @heights.size) { return self }
+  var heights = @heights
+  _ = heights.remove(place)
+  Pattern { heights }
+}

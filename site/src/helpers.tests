@@ -1,0 +1,26 @@
+// Steps and readings that the page tests share.
+import test_tabs { BrowserTab, css }
+
+pub fn heights(tab: BrowserTab) -> List<Int> {
+  tab.texts(css(".tile .height")).map(text => text.to_int() else panic("a tile has no number"))
+}
+
+// Writes a list with the buttons alone.
+pub fn write(tab: BrowserTab, wanted: [Int]) {
+  while heights(tab).size < wanted.size { tab.click("Add a throw") }
+  while heights(tab).size > wanted.size { tab.click("Remove the last throw") }
+  for place, height in wanted {
+    while heights(tab)[place] < height { tab.click("Raise throw {place + 1}") }
+    while heights(tab)[place] > height { tab.click("Lower throw {place + 1}") }
+  }
+}
+
+// Where each matching path begins and ends, in days. This works from the drawing's coordinates, in
+// which the 1st is at x = 60 and each day is 40 wide.
+pub fn spans(tab: BrowserTab, selector: Str) -> List<(F64, F64)> {
+  List.filled_by(tab.count(css(selector)), i => {
+    path = tab.attribute(css(":nth-child({i + 1} of {selector})"), "d") else panic("not a path")
+    days = path.words().list().map(word => ((word.to_float() else 0.0) - 20.0) / 40.0)
+    (days[1], days[6])
+  })
+}

@@ -1,0 +1,30 @@
+// The shape of a throw.
+import ../rules/pattern { highest_throw }
+import ./layout { Layout, x_at }
+
+pub data Point { x: F64, y: F64 }
+
+// A parabola from the catch on one date to the catch on a later one.
+pub data Curve { from: F64, to: F64, apex: F64 }
+
+// A real throw's height goes with the square of its time, which would leave a 1 too flat to see.
+pub fn curve(layout: Layout, from: Int, to: Int) -> Curve {
+  share = min(F64(to - from) / F64(highest_throw), 1.0)
+  Curve { from: F64(from), to: F64(to), apex: layout.sky * share.pow(0.68) }
+}
+
+pub fn Curve.point_at(self, time: F64) -> Point {
+  progress = (time - @from) / (@to - @from)
+  Point { x: x_at(time), y: 4.0 * @apex * progress * (progress - 1.0) }
+}
+
+// An SVG path for the part between two times. Any part of a parabola is one quadratic curve.
+pub fn Curve.path_between(self, start: F64, end: F64) -> Text {
+  (first, middle, last) = (@point_at(start), @point_at((start + end) / 2.0), @point_at(end))
+  control = Point { x: middle.x, y: 2.0 * middle.y - (first.y + last.y) / 2.0 }
+  "M {first.text()} Q {control.text()} {last.text()}"
+}
+
+pub fn Curve.path(self) -> Text { @path_between(@from, @to) }
+
+pub fn Point.text(self) -> Text { "{@x.to_fixed(1)} {@y.to_fixed(1)}" }
