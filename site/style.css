@@ -12,6 +12,7 @@
   --sheet: #fffcf4;
   --rule: #d9ccb0;
   --red: #c2362b;
+  --alarm: #ff8a7a;
   --green: #22753f;
   --gold: #ffd479;
   --starlight: #fdf6e6;

@@ -1,3 +1,5 @@
+import widgets/tooltips
+import ./desk/controls { Controls }
 import ./desk/throws { Throws }
 import ./game { game }
 import ./picture/stage { Stage }
@@ -16,7 +18,11 @@ view Page() {
         <p>{year.introduction(@month)}</p>
       </hgroup>
       <Stage game={@current}/>
-      <div class="desk"><Throws game={@current}/></div>
+      <div class="desk">
+        <Throws game={@current}/>
+        <div><Controls game={@current}/></div>
+      </div>
     </main>
+    <tooltips.Tooltips/>
   </div>
 }

@@ -9,6 +9,6 @@ test "January has its 31 days, and a tag under each appointment" {
   expect tab.texts(css(".tag .occasion")) == ["the match", "Sunday lunch", "the vicar"]
   expect tab.attribute(css(".tag[data-date='5'] .drawing"), "data-thing") == "ball"
   expect tab.attribute(css(".tag[data-date='10'] .drawing"), "data-thing") == "melon"
-  expect tab.attribute(css(".tag[data-date='5']"), "transform") == "translate(220 132)"
-  expect tab.attribute(css(".page[data-date='5']"), "transform") == "translate(220 70)"
+  expect tab.attribute(css(".tag[data-date='5']"), "transform") == "translate(220 140)"
+  expect tab.attribute(css(".page[data-date='5']"), "transform") == "translate(220 78)"
 }

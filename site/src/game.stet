@@ -1,6 +1,11 @@
 // One player's go at one puzzle.
 import ./rules/pattern { Height, Pattern }
 import ./rules/puzzle { Puzzle }
+import ./rules/run { play }
+
+const days_a_second = 3.0
+
+pub type Phase = planning | playing | paused | over
 
 pub helper game(given: Puzzle) {
   pub live puzzle = given
@@ -12,9 +17,56 @@ pub helper game(given: Puzzle) {
   // The place in the list whose throws are picked out on the calendar.
   pub var selected = 0
 
+  // The whole month is worked out at once, and `time` says how much of it has been shown.
+  pub live run = play(given, @pattern)
+  pub var time = 0.0
+  pub live today = @time.floor().to_int_clamped(0, 31)
+  var is_playing = false
+
+  pub live phase: Phase = if @is_playing {
+    :playing
+  } else if @time == 0.0 {
+    :planning
+  } else if @today < @run.days.size {
+    :paused
+  } else {
+    :over
+  }
+
+  task pass_time {
+    run while @is_playing
+
+    var last_frame = await Window.next_frame()
+    loop {
+      now = await Window.next_frame()
+
+      // A hidden tab gets no frames, so a long gap counts as a short one.
+      move_to(@time + min(now - last_frame, 250.0) / 1000.0 * days_a_second)
+      last_frame = now
+    }
+  }
+
+  fn move_to(wanted: F64) {
+    end = F64(@run.days.size)
+    @time = wanted.clamp(0.0, end)
+    if @time == end { @is_playing = false }
+  }
+
+  pub fn play_or_pause() {
+    if @phase == :over { @time = 0.0 }
+    @is_playing = not @is_playing
+  }
+
+  pub fn go_to(date: Int) {
+    @is_playing = false
+    move_to(F64(date))
+  }
+
   pub fn select(place: Int) { @selected = place.clamp(0, @pattern.heights.size - 1) }
 
+  // A change takes the month back to its start, since what has been shown is no longer true.
   pub fn write(changed: Pattern, place: Int) {
+    if changed != @pattern { go_to(0) }
     @pattern = changed
     select(place)
   }

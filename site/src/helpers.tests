@@ -24,3 +24,18 @@ pub fn spans(tab: BrowserTab, selector: Str) -> List<(F64, F64)> {
     (days[1], days[6])
   })
 }
+
+// What each calendar page shows in hand, up to today.
+pub fn hands(tab: BrowserTab) -> List<Text> {
+  List.filled_by(today(tab), i => {
+    hand = ".page[data-date='{i + 1}'] .hand"
+    if tab.count(css("{hand} .drawing")) == 0 { return tab.texts(css(hand)).join("") }
+    tab.attribute(css("{hand} .drawing"), "data-thing") else panic("a drawing has no name")
+  })
+}
+
+// The date that's marked on the calendar, or 0 before the month begins.
+pub fn today(tab: BrowserTab) -> Int {
+  marked = tab.texts(css(".page.today .date"))
+  (marked.first() else "0").to_int() else panic("a page has no date")
+}

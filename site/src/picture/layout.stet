@@ -4,9 +4,9 @@
 // the juggler waits. Catches are made at y = 0, so the sky is negative and the calendar positive.
 
 pub const day_width = 40.0
-pub const ground = 70.0
+pub const ground = 78.0
 pub const page_height = 62.0
-pub const bottom = 192.0
+pub const bottom = 200.0
 
 // `sky` is the height of the highest throw.
 pub data Layout { columns: Int, sky: F64 }

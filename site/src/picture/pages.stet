@@ -1,15 +1,19 @@
 // The calendar's pages, and the tags that hang from those with an appointment.
-import ../rules/calendar { Month }
+import ../game { game }
 import ../rules/puzzle { Appointment }
+import ../rules/replay { hand_on }
 import ./layout { ground, page_height, x_of }
 import ./things { Drawing }
 
-pub view DayPage(month: Month, date: Int) {
-  live weekday = month.weekday(date)
+pub view DayPage(game: game, date: Int) {
+  live weekday = game.puzzle.month.weekday(date)
+  live hand = hand_on(game.run, date, game.today)
 
   <g
     class="page"
     class.weekend={@weekday is :saturday | :sunday}
+    class.today={date == game.today}
+    class.trouble={@hand is some(:empty | :double_catch)}
     data-date={date}
     transform="translate({x_of(date)} {ground})"
   >
@@ -17,6 +21,18 @@ pub view DayPage(month: Month, date: Int) {
     <path class="band" d="M -18.5 14 v -11 q 0 -3 3 -3 h 31 q 3 0 3 3 v 11 z"/>
     <text class="weekday" y="10.5">{@weekday.short}</text>
     <text class="date" y="30">"{date}"</text>
+    <g class="hand" transform="translate(0 47)">
+      match @hand {
+        some(:holding(thing)) => <Drawing thing={thing} scale={0.72}/>
+        some(:empty) => <text class="note" y="3">"empty"</text>
+        some(:double_catch) => <text class="note" y="3">"crash"</text>
+        none => {
+          for arrival in game.puzzle.arrivals if arrival.date == date key arrival.thing {
+            <g class="expected"><Drawing thing={arrival.thing} scale={0.72}/></g>
+          }
+        }
+      }
+    </g>
   </g>
 }
 

@@ -1,6 +1,8 @@
 // The picture of a month: the sky, and the calendar under it.
 import ../game { game }
 import ./arcs { Disc, PlannedArcs }
+import ./flights { Flights, Trails }
+import ./juggler { Juggler, Pedestal }
 import ./layout { Row, ground, panorama }
 import ./pages { DayPage, Tag }
 
@@ -19,12 +21,18 @@ view StageRow(game: game, row: Row) {
     <svg viewBox={row.view_box()}>
       <rect class="ground" x="-4000" y={ground + 6.0} width="10000" height="200"/>
       <PlannedArcs game={game} row={row}/>
+      <Trails game={game} row={row}/>
+      if row.has(0) { <Pedestal/> }
       for date in 1..=@month.last_date if row.has(date) {
         <Disc game={game} date={date}/>
-        <DayPage month={@month} date={date}/>
+        <DayPage game={game} date={date}/>
       }
       for appointment in game.puzzle.appointments if row.has(appointment.date) {
         <Tag appointment={appointment}/>
+      }
+      if row.crosses(game.today, game.today + 1) {
+        <Juggler time={game.time}/>
+        <Flights game={game} row={row}/>
       }
     </svg>
   </div>
