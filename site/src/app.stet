@@ -1,6 +1,8 @@
 import widgets/tooltips
 import ./desk/controls { Controls }
+import ./desk/diary { Diary }
 import ./desk/throws { Throws }
+import ./desk/verdict { Verdict }
 import ./game { game }
 import ./picture/stage { Stage }
 import ./rules/calendar { Month }
@@ -20,7 +22,8 @@ view Page() {
       <Stage game={@current}/>
       <div class="desk">
         <Throws game={@current}/>
-        <div><Controls game={@current}/></div>
+        <div><Controls game={@current}/><Verdict game={@current}/></div>
+        <Diary game={@current}/>
       </div>
     </main>
     <tooltips.Tooltips/>

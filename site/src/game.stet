@@ -2,6 +2,7 @@
 import ./rules/pattern { Height, Pattern }
 import ./rules/puzzle { Puzzle }
 import ./rules/run { play }
+import ./rules/solver
 
 const days_a_second = 3.0
 
@@ -10,6 +11,7 @@ pub type Phase = planning | playing | paused | over
 pub helper game(given: Puzzle) {
   pub live puzzle = given
   pub live thing_count = given.arrivals.size
+  pub live solution = solver.shortest_solution(given) else panic("every puzzle can be won")
 
   // A list of this one number keeps most months going, though it misses their appointments.
   pub var pattern = Pattern { heights: [Height(given.arrivals.size)] }
@@ -32,6 +34,8 @@ pub helper game(given: Puzzle) {
   } else {
     :over
   }
+
+  pub live is_won = @phase == :over and @run.is_won()
 
   task pass_time {
     run while @is_playing

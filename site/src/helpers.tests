@@ -39,3 +39,11 @@ pub fn today(tab: BrowserTab) -> Int {
   marked = tab.texts(css(".page.today .date"))
   (marked.first() else "0").to_int() else panic("a page has no date")
 }
+
+pub fn verdict(tab: BrowserTab) -> List<Text> { tab.texts(css(".report > *")) }
+
+// Writes a list, and goes straight to the end of its run.
+pub fn try_list(tab: BrowserTab, wanted: [Int]) {
+  write(tab, wanted)
+  tab.click("Skip to the end")
+}

@@ -1,5 +1,28 @@
 // The sentences that the page builds from a puzzle or a run.
+import ./rules/calendar { Month }
 import ./rules/pattern { Pattern }
+import ./rules/puzzle { Appointment }
+import ./rules/replay { status }
+import ./rules/run { Day, Run }
+
+pub fn ordinal(date: Int) -> Text {
+  ending = match date {
+    1 | 21 | 31 => "st"
+    2 | 22 => "nd"
+    3 | 23 => "rd"
+    else => "th"
+  }
+
+  "{date}{ending}"
+}
+
+fn day_name(month: Month, date: Int) -> Text { "{month.weekday(date).title} the {ordinal(date)}" }
+
+// Such as "a, b and c".
+fn listed(items: [Text]) -> Text {
+  if items.size < 2 { return items.join("") }
+  "{items[..items.size - 1].join(", ")} and {items[items.size - 1]}"
+}
 
 // Things only stay up, and hands only stay full, if the throws average the number of things.
 pub fn is_balanced(pattern: Pattern, thing_count: Int) -> Bool {
@@ -15,4 +38,76 @@ pub fn balance(pattern: Pattern, thing_count: Int) -> Text {
   shown = average.to_fixed(1).replace(".0", "")
   fault = if average > F64(thing_count) { "high" } else { "low" }
   "Average {shown}: too {fault}. With {thing_count} things it has to be {thing_count}."
+}
+
+// What has become of an appointment, or nothing if it's still to come.
+pub fn appointment_note(run: Run, appointment: Appointment, today: Int) -> Text {
+  match status(run, appointment, today) {
+    :upcoming => ""
+    :kept => "Kept"
+    :cut_off => "Never reached"
+    :missed => match run.days[appointment.date - 1].hand {
+      :holding(thing) => "Brought the {thing.noun}"
+      :empty => "Came empty-handed"
+      :double_catch => "Dropped everything"
+    }
+  }
+}
+
+pub data Report { headline: Text, detail: Text }
+
+// What happens on one day of a run.
+pub fn day_report(run: Run, day: Day) -> Report {
+  height = run.pattern.height_on(day.date)
+  detail = match day.hand {
+    :holding(thing) =>
+      "You catch the {thing.noun}, and throw it for {Int(height).with_noun("day", "days")}."
+    :empty => "Nothing comes down, so there's nothing to throw."
+    :double_catch => culprits(day)
+  }
+
+  Report { headline: day_name(run.puzzle.month, day.date), detail }
+}
+
+// How a whole run turned out. `shortest` is the length of the shortest list that wins.
+pub fn final_report(run: Run, shortest: Int) -> Report {
+  last = run.last_day()
+  if last.hand == :double_catch {
+    headline = "Double catch on {day_name(run.puzzle.month, last.date)}!"
+    return Report { headline, detail: culprits(last) }
+  }
+
+  if not run.is_won() {
+    return Report { headline: "Not quite.", detail: shortcomings(run) }
+  }
+
+  if run.pattern.heights.size > shortest {
+    detail = "Every appointment kept. For the star, do it with a list of {shortest}."
+    return Report { headline: "Bravo!", detail }
+  }
+
+  Report {
+    headline: "A perfect month!",
+    detail: "Every appointment kept, with the shortest list there is.",
+  }
+}
+
+fn culprits(day: Day) -> Text {
+  landing = day.sky.filter(flight => flight.lands == day.date).sorted_by(flight => flight.thrown)
+  names = landing.map(flight => {
+    if flight.thrown < 1 { return "the {flight.thing.noun} (from last month)" }
+    "the {flight.thing.noun} (thrown on the {ordinal(flight.thrown)})"
+  })
+
+  "Down came {listed(names)} together."
+}
+
+fn shortcomings(run: Run) -> Text {
+  appointments = run.puzzle.appointments
+  kept = appointments.count(appointment => run.keeps(appointment))
+  score = "You kept {kept} of {appointments.size} appointments"
+  empty_days = run.days.count(day => day.hand == :empty)
+  if empty_days == 0 { return "{score}." }
+
+  "{score}, and stood empty-handed on {empty_days.with_noun("day", "days")}."
 }

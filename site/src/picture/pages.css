@@ -12,3 +12,17 @@ text { text-anchor: middle; fill: var(--ink); }
 
 .label { fill: #f6dfa4; stroke: #b98f35; stroke-width: 1.2; stroke-linejoin: round; }
 .occasion { font: italic 13px var(--font-heading); }
+
+.stamp circle { stroke: var(--paper); stroke-width: 1.5; }
+.stamp path { fill: none; stroke: white; stroke-width: 2.2; stroke-linecap: round; stroke-linejoin: round; }
+[data-status=kept] .label { fill: #d5efc8; stroke: var(--green); }
+[data-status=kept] .stamp { fill: var(--green); }
+[data-status=missed] .label { fill: #ffdcd4; stroke: var(--red); }
+[data-status=missed] .stamp { fill: var(--red); }
+[data-status=cut_off] { opacity: 0.55; }
+
+@media (prefers-reduced-motion: no-preference) {
+  .stamp { animation: stamp 0.3s ease-in; }
+}
+
+@keyframes stamp { from { scale: 3; opacity: 0; } }

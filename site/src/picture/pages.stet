@@ -1,7 +1,7 @@
 // The calendar's pages, and the tags that hang from those with an appointment.
 import ../game { game }
 import ../rules/puzzle { Appointment }
-import ../rules/replay { hand_on }
+import ../rules/replay { Status, hand_on }
 import ./layout { ground, page_height, x_of }
 import ./things { Drawing }
 
@@ -36,14 +36,25 @@ pub view DayPage(game: game, date: Int) {
   </g>
 }
 
-pub view Tag(appointment: Appointment) {
+pub view Tag(appointment: Appointment, status: Status) {
   <g
     class="tag"
+    data-status={status.name}
     data-date={appointment.date}
     transform="translate({x_of(appointment.date)} {ground + page_height})"
   >
     <path class="label" d="M 0 1 l 17 11 v 26 q 0 4 -4 4 h -26 q -4 0 -4 -4 v -26 z"/>
     <g transform="translate(0 25)"><Drawing thing={appointment.thing} scale={0.85}/></g>
     <text class="occasion" y="55">{appointment.occasion}</text>
+    if status is :kept | :missed {
+      <g transform="translate(16 11)">
+        <g class="stamp">
+          <circle r="8.5"/>
+          <path
+            d={if status == :kept { "M -4 0 l 3 3 l 5 -6" } else { "M -3 -3 l 6 6 m 0 -6 l -6 6" }}
+          />
+        </g>
+      </g>
+    }
   </g>
 }

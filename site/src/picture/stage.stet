@@ -1,5 +1,6 @@
 // The picture of a month: the sky, and the calendar under it.
 import ../game { game }
+import ../rules/replay { status }
 import ./arcs { Disc, PlannedArcs }
 import ./flights { Flights, Trails }
 import ./juggler { Juggler, Pedestal }
@@ -28,7 +29,7 @@ view StageRow(game: game, row: Row) {
         <DayPage game={game} date={date}/>
       }
       for appointment in game.puzzle.appointments if row.has(appointment.date) {
-        <Tag appointment={appointment}/>
+        <Tag appointment={appointment} status={status(game.run, appointment, game.today)}/>
       }
       if row.crosses(game.today, game.today + 1) {
         <Juggler time={game.time}/>

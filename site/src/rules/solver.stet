@@ -37,7 +37,7 @@ fn aim_throws(heights: List<Height>, free: [Int]) -> List<Pattern> {
   var found = List<Pattern>()
   for date in free {
     height = Height.of(date - today) else continue
-    found.append(aim_throws(heights + [height], free.filter(other => other != date)))
+    found.append(aim_throws(copy heights + [height], free.filter(other => other != date)))
   }
 
   found

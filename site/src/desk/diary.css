@@ -1,0 +1,17 @@
+.diary {
+  margin: 0;
+  padding: 0 0.75rem;
+  border: 1px solid var(--rule);
+  border-radius: 0.7rem;
+  background: var(--sheet);
+  list-style: none;
+}
+
+li { display: flex; align-items: center; gap: 0.5rem; min-height: 2.4rem; margin: 0; line-height: 1.15; }
+li + li { border-top: 1px dashed var(--rule); }
+
+.when { flex: none; width: 3.3rem; font-size: 0.85rem; font-weight: 700; }
+.what { flex: 1; font: 1rem / 1.1 var(--font-heading); }
+.note { max-width: 6rem; color: var(--faded-ink); font-size: 0.8rem; font-weight: 700; text-align: end; }
+[data-status=kept] .note { color: var(--green); }
+[data-status=missed] .note { color: var(--red); }

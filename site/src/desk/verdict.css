@@ -1,0 +1,7 @@
+.verdict { display: grid; gap: 0.5rem; margin-top: 0.4rem; }
+
+strong { font: 700 1.15rem / 1.25 var(--font-heading); }
+p { margin: 0.15rem 0 0; font-size: 0.92rem; line-height: 1.35; }
+
+.won strong { color: var(--green); font-size: 1.5rem; }
+.lost strong { color: var(--red); }

@@ -1,0 +1,26 @@
+// Says what to do, what's happening, or how it went.
+import ../game { game }
+import ../wording { Report }
+
+pub view Verdict(game: game) {
+  live shortest = game.solution.heights.size
+  live goal = Report {
+    headline: "Catch one thing a day, and keep the diary.",
+    detail: "Each day's catch goes back up for the next number in your list. A list of {@shortest} is enough.",
+  }
+
+  // The words hold still while the month plays, since a screen reader says each change.
+  live report = match game.phase {
+    :planning => @goal
+    :playing => Report { headline: "Up they go…", detail: "" }
+    :paused => game.run.day(game.today).map(day => wording.day_report(game.run, day)) else @goal
+    :over => wording.final_report(game.run, @shortest)
+  }
+
+  <div class="verdict" class.won={game.is_won} class.lost={game.phase == :over and not game.is_won}>
+    <div class="report" role="status">
+      <strong>{@report.headline}</strong>
+      <p>{@report.detail}</p>
+    </div>
+  </div>
+}
