@@ -1,16 +1,5 @@
 .app { min-height: 100dvh; background: var(--paper); }
 
-.masthead {
-  display: flex;
-  align-items: center;
-  gap: 0.5rem 1.5rem;
-  padding: 0.6rem 1.25rem;
-  background: var(--sky-top);
-  color: var(--starlight);
-}
-
-h1 { margin: 0; font-size: 1.3rem; font-style: italic; white-space: nowrap; color: var(--gold); }
-
 main { position: relative; }
 
 /* The month's name hangs in the sky, where only the very highest throws reach it. */

@@ -1,31 +1,50 @@
+import calls { CallError }
 import widgets/tooltips
+import ./challenge { Challenge }
 import ./desk/controls { Controls }
 import ./desk/diary { Diary }
 import ./desk/throws { Throws }
 import ./desk/verdict { Verdict }
-import ./game { game }
+import ./game
+import ./masthead { Masthead }
 import ./picture/stage { Stage }
 import ./rules/calendar { Month }
-import ./rules/year
+import ./saved
 
-view Page() {
-  live month = Month.january
-  live current = game(year.puzzle_for(@month))
+view Home(month: Month? = none) at "/" {
+  // This is chosen once, or winning the month would snatch it away.
+  var first_unwon = saved.unwon_month(:january) else Month.january
+  live current = challenge.of_month(month else @first_unwon)
 
+  <Show key={@current.id} current={@current}/>
+}
+
+view Show(current: Challenge) {
+  live attempt = game.game(current)
+
+  <title>"{current.title} · Thrown Into Next Week"</title>
   <div class="app light">
-    <header class="masthead"><h1>"Thrown Into Next Week"</h1></header>
+    <Masthead current={current}/>
     <main>
       <hgroup class="billing">
-        <h2>{@month.title}</h2>
-        <p>{year.introduction(@month)}</p>
+        <h2>{current.title}</h2>
+        <p>{current.introduction}</p>
       </hgroup>
-      <Stage game={@current}/>
+      <Stage game={@attempt}/>
       <div class="desk">
-        <Throws game={@current}/>
-        <div><Controls game={@current}/><Verdict game={@current}/></div>
-        <Diary game={@current}/>
+        <Throws game={@attempt}/>
+        <div><Controls game={@attempt}/><Verdict game={@attempt}/></div>
+        <Diary game={@attempt}/>
       </div>
     </main>
     <tooltips.Tooltips/>
   </div>
+}
+
+view NotFound(error: CallError) at else {
+  <title>"Thrown Into Next Week"</title>
+  <main class="flow narrow light">
+    <h1>"That one never came down."</h1>
+    <p>"There's no month at this address. " <a href="/">"Back to the calendar"</a></p>
+  </main>
 }

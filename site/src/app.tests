@@ -12,3 +12,11 @@ test "January has its 31 days, and a tag under each appointment" {
   expect tab.attribute(css(".tag[data-date='5']"), "transform") == "translate(220 140)"
   expect tab.attribute(css(".page[data-date='5']"), "transform") == "translate(220 78)"
 }
+
+test "a wrong address leads back to the calendar" {
+  tab = open_tab("/nowhere")
+  tab.click("Back to the calendar")
+  expect tab.texts(css("h2")) == ["January"]
+  tab.visit("/?month=smarch")
+  expect tab.texts(css("h2")) == ["January"]
+}

@@ -1,26 +1,28 @@
 // One player's go at one puzzle.
+import ./challenge { Challenge }
 import ./rules/pattern { Height, Pattern }
-import ./rules/puzzle { Puzzle }
 import ./rules/run { play }
 import ./rules/solver
+import ./saved
 
 const days_a_second = 3.0
 
 pub type Phase = planning | playing | paused | over
 
-pub helper game(given: Puzzle) {
-  pub live puzzle = given
-  pub live thing_count = given.arrivals.size
-  pub live solution = solver.shortest_solution(given) else panic("every puzzle can be won")
+pub helper game(given: Challenge) {
+  pub live puzzle = given.puzzle
+  pub live thing_count = @puzzle.arrivals.size
+  pub live solution = solver.shortest_solution(@puzzle) else panic("every puzzle can be won")
 
-  // A list of this one number keeps most months going, though it misses their appointments.
-  pub var pattern = Pattern { heights: [Height(given.arrivals.size)] }
+  // The list starts as one throw of the right average, which is never enough to win.
+  pub var pattern = saved.draft_of(given)
+    else Pattern { heights: [Height(given.puzzle.arrivals.size)] }
 
   // The place in the list whose throws are picked out on the calendar.
   pub var selected = 0
 
   // The whole month is worked out at once, and `time` says how much of it has been shown.
-  pub live run = play(given, @pattern)
+  pub live run = play(@puzzle, @pattern)
   pub var time = 0.0
   pub live today = @time.floor().to_int_clamped(0, 31)
   var is_playing = false
@@ -53,7 +55,10 @@ pub helper game(given: Puzzle) {
   fn move_to(wanted: F64) {
     end = F64(@run.days.size)
     @time = wanted.clamp(0.0, end)
-    if @time == end { @is_playing = false }
+    if @time < end { return }
+
+    @is_playing = false
+    if @run.is_won() { saved.keep_win(given, @pattern) }
   }
 
   pub fn play_or_pause() {
@@ -70,8 +75,12 @@ pub helper game(given: Puzzle) {
 
   // A change takes the month back to its start, since what has been shown is no longer true.
   pub fn write(changed: Pattern, place: Int) {
-    if changed != @pattern { go_to(0) }
-    @pattern = changed
+    if changed != @pattern {
+      go_to(0)
+      @pattern = changed
+      saved.keep_draft(given, changed)
+    }
+
     select(place)
   }
 

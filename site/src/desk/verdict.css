@@ -5,3 +5,7 @@ p { margin: 0.15rem 0 0; font-size: 0.92rem; line-height: 1.35; }
 
 .won strong { color: var(--green); font-size: 1.5rem; }
 .lost strong { color: var(--red); }
+
+.onward { justify-self: start; border-color: var(--green); background: var(--green); color: white; font-weight: 700; }
+.onward:hover { background: #1a5e32; }
+.year-end { font-weight: 700; }

@@ -1,5 +1,7 @@
 // Says what to do, what's happening, or how it went.
+import icons { Icon }
 import ../game { game }
+import ../saved
 import ../wording { Report }
 
 pub view Verdict(game: game) {
@@ -22,5 +24,17 @@ pub view Verdict(game: game) {
       <strong>{@report.headline}</strong>
       <p>{@report.detail}</p>
     </div>
+    if game.is_won { <Onward game={game}/> }
   </div>
+}
+
+view Onward(game: game) {
+  if saved.unwon_month(game.puzzle.month) is some(month) {
+    <a class="button onward" href="/?month={month.name}">
+      "On to {month.title}"
+      <Icon name={icons.arrow_right}/>
+    </a>
+  } else {
+    <p class="year-end">"That's the whole year juggled, with {saved.star_count} of 12 stars."</p>
+  }
 }

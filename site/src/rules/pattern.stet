@@ -1,4 +1,5 @@
 // The repeating list of throws that the player writes.
+import json { Json }
 
 pub const highest_throw = 14
 pub const longest_pattern = 7
@@ -7,6 +8,7 @@ pub const longest_pattern = 7
 pub type Height = Int where 1 <= it <= highest_throw
 
 pub data Pattern { heights: List<Height> } where 1 <= @heights.size <= longest_pattern
+Pattern is Json
 
 // Which place in the list a date uses. The 1st of the month uses the first.
 pub fn Pattern.place_on(self, date: Int) -> Int { (date - 1).floor_mod(@heights.size) }

@@ -1,0 +1,43 @@
+.masthead {
+  display: flex;
+  align-items: center;
+  justify-content: space-between;
+  gap: 0.25rem 1.25rem;
+  padding: 0.5rem 1.25rem;
+  background: var(--sky-top);
+  color: var(--starlight);
+}
+
+h1 { margin: 0; color: var(--gold); font-size: 1.3rem; font-style: italic; white-space: nowrap; }
+
+nav { display: flex; gap: 0.2rem; }
+
+nav a {
+  position: relative;
+  padding: 0.35rem 0.6rem;
+  border-radius: 0.5rem;
+  color: inherit;
+  font-size: 0.9rem;
+  text-align: center;
+  text-decoration: none;
+}
+
+nav a:hover { background: rgb(255 255 255 / 0.14); }
+nav a[aria-current] { background: var(--starlight); color: var(--ink); font-weight: 700; }
+.masthead :focus-visible { outline: 2px solid var(--gold); }
+
+.medal {
+  position: absolute;
+  top: -0.3rem;
+  right: -0.25rem;
+  display: grid;
+  place-items: center;
+  width: 1rem;
+  height: 1rem;
+  border-radius: 50%;
+  background: var(--sky-top);
+  color: #8fdc6a;
+}
+
+.medal :global(svg) { width: 0.75rem; height: 0.75rem; stroke-width: 3.5; }
+[data-medal=star] .medal :global(svg) { fill: var(--gold); stroke: var(--gold); stroke-width: 2; }

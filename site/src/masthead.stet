@@ -1,0 +1,34 @@
+// The page's name, and a link to each month.
+import icons { Icon }
+import ./challenge { Challenge }
+import ./rules/calendar { Month }
+import ./saved
+
+pub view Masthead(current: Challenge) {
+  <header class="masthead">
+    <h1>"Thrown Into Next Week"</h1>
+    <nav aria-label="Months">
+      for month in Month.all {
+        <MonthLink month={month} is_current={current.id == month.name}/>
+      }
+    </nav>
+  </header>
+}
+
+view MonthLink(month: Month, is_current: Bool) {
+  live medal = saved.medal_of(month)
+
+  <a
+    href="/?month={month.name}"
+    aria-label="{month.title}, {@medal.meaning}"
+    aria-current={if is_current { "page" }}
+    data-medal={@medal.name}
+  >
+    {month.title.first_bytes(3)}
+    match @medal {
+      :star => <span class="medal"><Icon name={icons.star}/></span>
+      :tick => <span class="medal"><Icon name={icons.check}/></span>
+      :unearned => {}
+    }
+  </a>
+}

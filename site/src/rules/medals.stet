@@ -1,0 +1,34 @@
+// What a player has earned. It's worked out again from their best list, and never stored.
+import ./pattern { Pattern }
+import ./puzzle { Puzzle }
+import ./run { play }
+import ./solver
+
+pub table Medal | meaning: Str {
+  unearned      | "not won yet"
+  tick          | "won"
+  star          | "won with the shortest list"
+}
+
+pub fn medal_for(puzzle: Puzzle, best: Pattern?) -> Medal {
+  claim (result != :unearned) == (best is some(pattern) and play(puzzle, pattern).is_won())
+
+  pattern = best else return :unearned
+  if not play(puzzle, pattern).is_won() { return :unearned }
+  shortest = solver.shortest_solution(puzzle) else pattern
+  if pattern.heights.size <= shortest.heights.size { :star } else { :tick }
+}
+
+// Which list to remember after a win.
+pub fn better_of(puzzle: Puzzle, best: Pattern?, winner: Pattern) -> Pattern {
+  claim result == winner or best == result
+
+  // Winning again never costs a player a shorter win.
+  claim if best is some(earlier) and play(puzzle, earlier).is_won() {
+    result.heights.size == min(earlier.heights.size, winner.heights.size)
+  }
+
+  earlier = best else return winner
+  is_shorter = earlier.heights.size < winner.heights.size
+  if is_shorter and play(puzzle, earlier).is_won() { earlier } else { winner }
+}

@@ -1,0 +1,99 @@
+import test_tabs { css, open_tab, wait }
+import ./helpers { heights, today, try_list, verdict, write }
+
+with test_tabs
+
+test "each month keeps its own list, through a reload" {
+  tab = open_tab("/")
+  write(tab, [5, 1])
+  tab.click("May, not won yet")
+  expect heights(tab) == [4]
+  write(tab, [6, 2])
+  tab.reload()
+  expect tab.texts(css("h2")) == ["May"] and heights(tab) == [6, 2]
+  tab.click("January, not won yet")
+  expect heights(tab) == [5, 1]
+}
+
+test "leaving in the middle of a month stops it, and wins nothing" {
+  tab = open_tab("/")
+  write(tab, [4, 2])
+  tab.click("Start the month")
+  wait(2s)
+  tab.click("February, not won yet")
+  wait(15s)
+  expect today(tab) == 0 and tab.count(css(".page")) == 28
+  tab.back()
+  expect today(tab) == 0 and tab.is_visible("January, not won yet")
+}
+
+test "a win earns a tick, the shortest list a star, and a later try takes neither away" {
+  tab = open_tab("/")
+  try_list(tab, [4])
+  expect tab.is_visible("January, not won yet")
+  try_list(tab, [4, 2, 4, 2])
+  expect tab.is_visible("January, won")
+  try_list(tab, [4, 2])
+  try_list(tab, [4, 2, 4, 2])
+  try_list(tab, [4, 3])
+  expect tab.is_visible("January, won with the shortest list")
+  expect tab.count(css(".medal")) == 1
+}
+
+test "a win leads on to a month that hasn't been won, which is also where the next visit opens" {
+  tab = open_tab("/?month=february")
+  try_list(tab, [4, 4, 1])
+  expect tab.is_visible("On to March")
+  tab.visit("/")
+  try_list(tab, [4, 2])
+  expect tab.texts(css("h2")) == ["January"]
+  tab.click("On to March")
+  expect tab.texts(css("h2")) == ["March"]
+  expect open_tab("/").texts(css("h2")) == ["March"]
+}
+
+test "two tabs keep each other's wins, and neither changes the other's list" {
+  (first, second) = (open_tab("/"), open_tab("/"))
+  try_list(first, [4, 2])
+  expect heights(second) == [3]
+  second.click("April, not won yet")
+  try_list(second, [5, 1])
+  expect first.count(css("[data-medal=star]")) == 2
+}
+
+test "the last win of the year counts the stars" {
+  tab = open_tab("/?month=january")
+  tab.store(
+    :local,
+    "wins",
+    """
+      \{"patterns": \{
+        "february": \{"heights": [4, 4, 1]}, "march": \{"heights": [5, 3, 1]},
+        "april": \{"heights": [5, 1, 5, 1]}, "may": \{"heights": [5, 5, 2]},
+        "june": \{"heights": [7, 4, 1]}, "july": \{"heights": [6, 3, 1, 2]},
+        "august": \{"heights": [7, 5, 3, 1]}, "september": \{"heights": [7, 8, 4, 1]},
+        "october": \{"heights": [6, 1, 3, 1, 4]}, "november": \{"heights": [3, 8, 5, 3, 1]},
+        "december": \{"heights": [9, 7, 5, 3, 1]}
+      }}
+      """,
+  )
+  try_list(tab, [4, 2])
+  expect tab.is_visible("That's the whole year juggled, with 11 of 12 stars.")
+}
+
+test "saved lists that are impossible, or that don't win, count for nothing" {
+  tab = open_tab("/")
+  tab.store(:local, "drafts", `{"patterns": {"january": {"heights": []}}}`)
+  tab.store(:local, "wins", `{"patterns": {"january": {"heights": [3]}}}`)
+  tab.reload()
+  expect heights(tab) == [3] and tab.is_visible("January, not won yet")
+  try_list(tab, [4, 2])
+  expect tab.is_visible("January, won with the shortest list")
+}
+
+test "the game can still be won when nothing can be saved" {
+  tab = open_tab("/")
+  tab.set_storage_full(true)
+  try_list(tab, [4, 2])
+  expect verdict(tab)[0] == "A perfect month!"
+}
