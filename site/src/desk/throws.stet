@@ -3,6 +3,7 @@ import icons { Icon }
 import ../game { game }
 import ../rules/pattern { Height, highest_throw }
 import ../wording
+import ./hint { Hint }
 
 pub view Throws(game: game) {
   live count = game.pattern.heights.size
@@ -34,6 +35,7 @@ pub view Throws(game: game) {
     <p class="balance" class.balanced={wording.is_balanced(game.pattern, game.thing_count)}>
       {wording.balance(game.pattern, game.thing_count)}
     </p>
+    <Hint solution={game.solution}/>
   </section>
 }
 

@@ -1,0 +1,19 @@
+import test_tabs { css, open_tab }
+import ../helpers { heights, try_list, verdict }
+
+with test_tabs
+
+test "hints give away a winning list one throw at a time, and leave the player's list alone" {
+  tab = open_tab("/?month=june")
+  tab.click("Hint")
+  expect tab.texts(css(".hint b")) == ["7", "?", "?"]
+  tab.click("Another hint")
+  tab.click("Another hint")
+  expect tab.texts(css(".hint b")) == ["7", "4", "1"] and tab.is_disabled("Another hint")
+  expect heights(tab) == [4]
+  try_list(tab, [7, 4, 1])
+  expect verdict(tab)[0] == "A perfect month!"
+
+  tab.click("On to July")
+  expect tab.count(css(".hint b")) == 0
+}
