@@ -1,9 +1,9 @@
-import calls { CallError }
 import widgets/tooltips
 import ./challenge { Challenge }
 import ./desk/controls { Controls }
 import ./desk/diary { Diary }
 import ./desk/throws { Throws }
+import ./desk/typing
 import ./desk/verdict { Verdict }
 import ./game
 import ./masthead { Masthead }
@@ -23,7 +23,7 @@ view Show(current: Challenge) {
   live attempt = game.game(current)
 
   <title>"{current.title} · Thrown Into Next Week"</title>
-  <div class="app light">
+  <div class="app light" on.keydown={typing.press_key_elsewhere(@attempt, event)}>
     <Masthead current={current}/>
     <main>
       <hgroup class="billing">
@@ -41,7 +41,7 @@ view Show(current: Challenge) {
   </div>
 }
 
-view NotFound(error: CallError) at else {
+view NotFound() at else {
   <title>"Thrown Into Next Week"</title>
   <main class="flow narrow light">
     <h1>"That one never came down."</h1>

@@ -20,3 +20,15 @@ test "a wrong address leads back to the calendar" {
   tab.visit("/?month=smarch")
   expect tab.texts(css("h2")) == ["January"]
 }
+
+test "the help opens and closes, and digits that are typed over it leave the list alone" {
+  tab = open_tab("/")
+  tab.click("How to play")
+  expect tab.has_text(css("dialog"), "A double catch ends the month")
+  tab.press("5")
+  tab.press("escape")
+  expect tab.count(css("dialog")) == 0 and tab.texts(css(".tile")) == ["3"]
+  tab.click("How to play")
+  tab.click("Let's juggle")
+  expect tab.count(css("dialog")) == 0
+}

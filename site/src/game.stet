@@ -86,6 +86,8 @@ pub helper game(given: Challenge) {
 
   pub fn set_height(place: Int, height: Int) { write(@pattern.with_height(place, height), place) }
 
+  pub fn nudge(place: Int, change: Int) { set_height(place, @pattern.heights[place] + change) }
+
   pub fn add_throw(height: Int) { write(@pattern.with_added(height), @pattern.heights.size) }
 
   pub fn remove_throw(place: Int) { write(@pattern.without(place), place) }

@@ -41,3 +41,19 @@ nav a[aria-current] { background: var(--starlight); color: var(--ink); font-weig
 
 .medal :global(svg) { width: 0.75rem; height: 0.75rem; stroke-width: 3.5; }
 [data-medal=star] .medal :global(svg) { fill: var(--gold); stroke: var(--gold); stroke-width: 2; }
+
+.tools { display: flex; gap: 0.2rem; }
+
+.tools > * {
+  display: flex;
+  align-items: center;
+  gap: 0.35rem;
+  width: auto;
+  padding: 0.35rem 0.6rem;
+  border-radius: 0.5rem;
+  color: inherit;
+  font-size: 0.9rem;
+  white-space: nowrap;
+}
+
+.tools > :hover { background: rgb(255 255 255 / 0.14); }

@@ -1,10 +1,13 @@
 // The page's name, and a link to each month.
 import icons { Icon }
 import ./challenge { Challenge }
+import ./help { Help }
 import ./rules/calendar { Month }
 import ./saved
 
 pub view Masthead(current: Challenge) {
+  var shows_help = false
+
   <header class="masthead">
     <h1>"Thrown Into Next Week"</h1>
     <nav aria-label="Months">
@@ -12,7 +15,14 @@ pub view Masthead(current: Challenge) {
         <MonthLink month={month} is_current={current.id == month.name}/>
       }
     </nav>
+    <div class="tools">
+      <button class="plain" on.click={@shows_help = true}>
+        <Icon name={icons.circle_question_mark}/>
+        <span class="words">"How to play"</span>
+      </button>
+    </div>
   </header>
+  if @shows_help { <Help on.close={@shows_help = false}/> }
 }
 
 view MonthLink(month: Month, is_current: Bool) {

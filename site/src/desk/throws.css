@@ -26,3 +26,9 @@ button { touch-action: manipulation; }
 
 .balance { margin: 0.5rem 0 0; color: var(--red); font-size: 0.9rem; }
 .balance.balanced { color: var(--green); }
+
+.height:focus-visible { outline: none; }
+.tile:has(.height:focus-visible) { outline: 3px solid var(--red); outline-offset: 1px; }
+
+.caret { flex: none; width: 3px; margin: 1.9rem -0.15rem; border-radius: 2px; outline: none; }
+.caret:focus { background: var(--red); }

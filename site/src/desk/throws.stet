@@ -4,6 +4,7 @@ import ../game { game }
 import ../rules/pattern { Height, highest_throw }
 import ../wording
 import ./hint { Hint }
+import ./typing { press_key }
 
 pub view Throws(game: game) {
   live count = game.pattern.heights.size
@@ -14,9 +15,16 @@ pub view Throws(game: game) {
       for place, height in game.pattern.heights key place {
         <Tile game={game} place={place} height={height}/>
       }
+      <div
+        id="caret"
+        class="caret"
+        role="group"
+        tabindex="-1"
+        aria-label="End of the list"
+        on.keydown={press_key(game, @count, event)}
+      ></div>
       <div class="length">
         <button
-          id="add-throw"
           aria-label="Add a throw"
           disabled={game.pattern.is_full()}
           on.click={game.add_throw(game.thing_count)}
@@ -45,21 +53,35 @@ view Tile(game: game, place: Int, height: Height) {
     class.selected={game.selected == place}
     on.pointerenter={game.select(place)}
     on.focusin={game.select(place)}
+    on.keydown={press_key(game, place, event)}
   >
     <button
       class="plain"
+      tabindex="-1"
       aria-label="Raise throw {place + 1}"
       disabled={height == highest_throw}
-      on.click={game.set_height(place, height + 1)}
+      on.click={game.nudge(place, 1)}
     >
       <Icon name={icons.chevron_up}/>
     </button>
-    <div class="height">"{height}"</div>
+    <div
+      id="throw-{place}"
+      class="height"
+      role="spinbutton"
+      tabindex="0"
+      aria-label="Throw {place + 1}"
+      aria-valuemin="1"
+      aria-valuemax={highest_throw}
+      aria-valuenow={height}
+    >
+      "{height}"
+    </div>
     <button
       class="plain"
+      tabindex="-1"
       aria-label="Lower throw {place + 1}"
       disabled={height == 1}
-      on.click={game.set_height(place, height - 1)}
+      on.click={game.nudge(place, -1)}
     >
       <Icon name={icons.chevron_down}/>
     </button>

@@ -10,7 +10,7 @@ pub table Medal | meaning: Str {
   star          | "won with the shortest list"
 }
 
-pub fn medal_for(puzzle: Puzzle, best: Pattern?) -> Medal {
+pub fn medal_for(puzzle: Puzzle, best: read Pattern?) -> Medal {
   claim (result != :unearned) == (best is some(pattern) and play(puzzle, pattern).is_won())
 
   pattern = best else return :unearned
@@ -20,7 +20,7 @@ pub fn medal_for(puzzle: Puzzle, best: Pattern?) -> Medal {
 }
 
 // Which list to remember after a win.
-pub fn better_of(puzzle: Puzzle, best: Pattern?, winner: Pattern) -> Pattern {
+pub fn better_of(puzzle: Puzzle, best: read Pattern?, winner: Pattern) -> Pattern {
   claim result == winner or best == result
 
   // Winning again never costs a player a shorter win.

@@ -1,0 +1,58 @@
+import test_tabs { BrowserTab, open_tab, wait }
+import ../helpers { heights, today }
+
+with test_tabs
+
+fn press_all(tab: BrowserTab, keys: Str) {
+  for key in keys.words() { tab.press(key) }
+}
+
+test "typing writes a list, Enter starts it, and typing again begins a new one" {
+  tab = open_tab("/")
+  press_all(tab, "5 3 1 enter")
+  wait(1100ms)
+  expect heights(tab) == [5, 3, 1] and today(tab) == 3
+  press_all(tab, "4 2")
+  expect heights(tab) == [4, 2] and today(tab) == 0
+}
+
+test "the arrows move along the list and change a throw, and a digit types over one" {
+  tab = open_tab("/")
+  press_all(tab, "9 3 1 left left 7")
+  expect heights(tab) == [9, 7, 1] and tab.is_focused("Throw 3")
+  press_all(tab, "down left left left up up")
+  expect heights(tab) == [11, 7, 1]
+  press_all(tab, "right right right down up")
+  expect heights(tab) == [11, 7, 2]
+}
+
+test "Backspace takes throws away, but never the only one" {
+  tab = open_tab("/")
+  press_all(tab, "5 3 1 2 backspace left left backspace")
+  expect heights(tab) == [5, 1]
+  press_all(tab, "backspace backspace backspace")
+  expect heights(tab) == [5]
+  press_all(tab, "4 2")
+  expect heights(tab) == [4, 2]
+}
+
+test "a zero and the browser's own shortcuts are ignored, and an eighth throw replaces the seventh" {
+  tab = open_tab("/")
+  press_all(tab, "0 ctrl+1 x")
+  expect heights(tab) == [3]
+  press_all(tab, "1 2 3 0 alt+2 4 5 6 7 8")
+  expect heights(tab) == [1, 2, 3, 4, 5, 6, 8]
+}
+
+test "Enter on the button that adds a throw still adds one, for someone who tabbed there" {
+  tab = open_tab("/")
+  tab.focus("Throw 1")
+  press_all(tab, "tab enter")
+  expect heights(tab) == [3, 3] and tab.is_visible("Start the month")
+}
+
+test "Enter starts the month when nothing has the focus" {
+  tab = open_tab("/")
+  tab.press("enter")
+  expect tab.is_visible("Pause")
+}
