@@ -8,7 +8,8 @@ pub view Help(on.close) {
     <h2 id="help-title">"How to play"</h2>
     <p>
       "You make one catch and one throw a day. A throw of 4 comes down exactly four days later. "
-      "Write a short list of throws, and it repeats all month, whatever is in your hand."
+      "Write a short list of throws, and it repeats all month, whatever is in your hand. "
+      "You can also aim a throw by dragging from its day to a later one."
     </p>
     <ul>
       <li>

@@ -4,6 +4,7 @@ path { fill: none; stroke-linecap: round; }
 .planned.selected { stroke: var(--gold); opacity: 0.75; }
 .planned.faint { opacity: 0.14; }
 
+.disc { cursor: grab; }
 .disc line { stroke: var(--starlight); stroke-dasharray: 1 4; stroke-linecap: round; opacity: 0.4; }
 .disc circle { fill: var(--sky-top); stroke: var(--starlight); stroke-width: 1.3; }
 .disc text { fill: var(--starlight); font-size: 12.5px; font-weight: 700; text-anchor: middle; }

@@ -27,6 +27,11 @@ pub fn Row.has(self, date: Int) -> Bool { @first <= date <= @last() }
 // Whether any of an arc between these dates is in the row.
 pub fn Row.crosses(self, from: Int, to: Int) -> Bool { from <= @last() and to >= @first }
 
+// The date at a fraction of the way across the row.
+pub fn Row.date_at(self, across: F64) -> Int {
+  @first + (across * F64(@layout.columns)).floor().to_int_clamped(0, @layout.columns - 1)
+}
+
 pub fn Row.view_box(self) -> Text {
   // There's room above the highest arc for the thing that rides on it.
   top = -@layout.sky - 18.0

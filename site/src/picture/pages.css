@@ -1,5 +1,6 @@
 text { text-anchor: middle; fill: var(--ink); }
 
+.page { cursor: grab; }
 .sheet { fill: var(--sheet); stroke: var(--rule); }
 .band { fill: #4b4a6b; }
 .weekend .band { fill: var(--red); }

@@ -11,6 +11,8 @@ svg {
   margin-inline: auto;
   overflow: visible;
   user-select: none;
+  -webkit-user-select: none;
+  touch-action: pan-y pinch-zoom;
 }
 
 .ground { fill: var(--paper); }

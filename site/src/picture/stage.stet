@@ -1,6 +1,7 @@
 // The picture of a month: the sky, and the calendar under it.
 import ../game { game }
 import ../rules/replay { status }
+import ./aiming { AimedArc, aiming }
 import ./arcs { Disc, PlannedArcs }
 import ./flights { Flights, Trails }
 import ./juggler { Juggler, Pedestal }
@@ -9,17 +10,24 @@ import ./pages { DayPage, Tag }
 
 pub view Stage(game: game) {
   live month = game.puzzle.month
+  live aim = aiming(game)
 
   <div class="stage" role="img" aria-label="The calendar for {@month.title}">
-    for row in panorama.rows(@month.last_date) { <StageRow game={game} row={row}/> }
+    for row in panorama.rows(@month.last_date) { <StageRow game={game} aim={@aim} row={row}/> }
   </div>
 }
 
-view StageRow(game: game, row: Row) {
+view StageRow(game: game, aim: aiming, row: Row) {
   live month = game.puzzle.month
 
   <div class="strip">
-    <svg viewBox={row.view_box()}>
+    <svg
+      viewBox={row.view_box()}
+      on.pointerdown={aim.press(row, event)}
+      on.pointermove={aim.move(row, event)}
+      on.pointerup={aim.release(event)}
+      on.pointercancel={aim.cancel()}
+    >
       <rect class="ground" x="-4000" y={ground + 6.0} width="10000" height="200"/>
       <PlannedArcs game={game} row={row}/>
       <Trails game={game} row={row}/>
@@ -35,6 +43,7 @@ view StageRow(game: game, row: Row) {
         <Juggler time={game.time}/>
         <Flights game={game} row={row}/>
       }
+      <AimedArc aim={aim} row={row}/>
     </svg>
   </div>
 }

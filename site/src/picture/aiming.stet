@@ -1,0 +1,62 @@
+// Aiming a throw, by dragging from its day to the day on which it should land.
+import ../game { game }
+import ../rules/pattern { Height, highest_throw }
+import ./curves { curve }
+import ./layout { Row, ground, page_height, x_of }
+
+data Drag { pointer: Int, from: Int, to: Int }
+
+// This is none unless the drag has reached a later day, so dragging back calls it off.
+fn Drag.height(self) -> Height? { Height.of(min(@to - @from, highest_throw)) }
+
+// The list only changes when the drag is let go.
+pub helper aiming(game: game) {
+  pub var drag: Drag? = none
+
+  task cancel_on_escape {
+    run while @drag is not none
+
+    await Window.wait_for_key("Escape")
+    @drag = none
+  }
+
+  pub fn press(row: Row, event: PointerEvent) {
+    date = date_under(row, event)
+    if event.button != 0 or not (1 <= date <= game.puzzle.month.last_date) { return }
+
+    game.select(game.pattern.place_on(date))
+    @drag = Drag { pointer: event.id, from: date, to: date }
+  }
+
+  pub fn move(row: Row, event: PointerEvent) {
+    if edit @drag is some(drag) and drag.pointer == event.id { drag.to = date_under(row, event) }
+  }
+
+  pub fn release(event: PointerEvent) {
+    if @drag is some(drag) and drag.pointer == event.id {
+      if drag.height() is some(height) { game.set_height(game.pattern.place_on(drag.from), height) }
+      @drag = none
+    }
+  }
+
+  pub fn cancel() { @drag = none }
+}
+
+fn date_under(row: Row, event: PointerEvent) -> Int { row.date_at(event.x / event.width) }
+
+pub view AimedArc(aim: aiming, row: Row) {
+  if aim.drag is some(drag) and drag.height() is some(height) {
+    lands = drag.from + height
+    arc = curve(row.layout, drag.from, lands)
+    if row.crosses(drag.from, lands) {
+      <g class="aim">
+        <rect x={x_of(lands) - 18.5} y={ground} width="37" height={page_height} rx="3"/>
+        <path d={arc.path()}/>
+        <g transform="translate({arc.point_at((arc.from + arc.to) / 2.0).text()})">
+          <circle r="15"/>
+          <text y="6">"{height}"</text>
+        </g>
+      </g>
+    }
+  }
+}
