@@ -23,3 +23,32 @@ main { position: relative; }
   margin-inline: auto;
   padding: 0.75rem 2.5rem 2rem;
 }
+
+.dock { display: contents; }
+
+@media (width < 1000px) {
+  .billing { position: static; padding: 0.25rem 1rem 0; background: var(--sky-top); }
+  .billing h2 { font-size: 1.7rem; }
+  .billing p { font-size: 1rem; line-height: 1.25; }
+  .desk { grid-template-columns: 1fr 1fr; padding-inline: 1rem; }
+}
+
+/* The calendar is taller than the window here, so the controls stay along the bottom. */
+@media (width < 1000px) and (height >= 500px) {
+  .app { --dock-height: 17rem; }
+  .app main { display: flex; flex-direction: column; }
+  .desk { display: contents; }
+
+  .dock {
+    position: sticky;
+    bottom: 0;
+    order: 1;
+    display: grid;
+    grid-template-columns: repeat(auto-fit, minmax(min(19rem, 100%), 1fr));
+    gap: 0.4rem 1.5rem;
+    padding: 0.6rem 0.75rem;
+    border-top: 1px solid var(--rule);
+    background: var(--paper);
+    box-shadow: 0 -0.4rem 1rem rgb(37 33 59 / 0.18);
+  }
+}

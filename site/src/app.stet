@@ -32,8 +32,10 @@ view Show(current: Challenge) {
       </hgroup>
       <Stage game={@attempt}/>
       <div class="desk">
-        <Throws game={@attempt}/>
-        <div><Controls game={@attempt}/><Verdict game={@attempt}/></div>
+        <div class="dock">
+          <Throws game={@attempt}/>
+          <div><Controls game={@attempt}/><Verdict game={@attempt}/></div>
+        </div>
         <Diary game={@attempt}/>
       </div>
     </main>

@@ -1,7 +1,7 @@
 .masthead {
-  display: flex;
+  display: grid;
+  grid-template-columns: 1fr auto 1fr;
   align-items: center;
-  justify-content: space-between;
   gap: 0.25rem 1.25rem;
   padding: 0.5rem 1.25rem;
   background: var(--sky-top);
@@ -42,7 +42,7 @@ nav a[aria-current] { background: var(--starlight); color: var(--ink); font-weig
 .medal :global(svg) { width: 0.75rem; height: 0.75rem; stroke-width: 3.5; }
 [data-medal=star] .medal :global(svg) { fill: var(--gold); stroke: var(--gold); stroke-width: 2; }
 
-.tools { display: flex; gap: 0.2rem; }
+.tools { display: flex; justify-content: end; gap: 0.2rem; }
 
 .tools > * {
   display: flex;
@@ -57,3 +57,21 @@ nav a[aria-current] { background: var(--starlight); color: var(--ink); font-weig
 }
 
 .tools > :hover { background: rgb(255 255 255 / 0.14); }
+
+@media (width < 1280px) {
+  .words { position: absolute; clip-path: inset(50%); width: 1px; overflow: hidden; }
+}
+
+@media (width < 1000px) {
+  .masthead { grid-template-columns: 1fr auto; padding-inline: 0.75rem; }
+  nav { order: 1; grid-column: 1 / -1; gap: 0; }
+  nav a { flex: 1; padding-inline: 0; }
+}
+
+@media (width < 640px) {
+  .masthead { column-gap: 0; }
+  h1 { font-size: 1.1rem; }
+  nav { display: grid; grid-template-columns: repeat(6, 1fr); }
+  nav a { padding-block: 0.2rem; }
+  .medal { top: 0; right: 0; }
+}

@@ -4,3 +4,10 @@ button { height: 3rem; border-radius: 0.7rem; }
 .primary { font: 700 1.2rem var(--font-heading); }
 .skip { width: 3rem; padding: 0; border-color: var(--rule); background: var(--sheet); }
 input { grid-column: 1 / -1; width: 100%; margin: 0; }
+
+@media (width < 640px) {
+  .controls { grid-template-columns: 11.5rem auto 1fr; align-items: center; }
+  button { height: 2.6rem; }
+  .primary { font-size: 1.05rem; }
+  input { grid-column: auto; min-width: 0; }
+}

@@ -51,8 +51,8 @@ test "each thing leaves a trail from catch to catch" {
   // The melon is in hand. The others are a quarter and three quarters of the way through a 4,
   // so they're level, and are drawn side by side.
   expect position(tab, "melon") == "translate(420.0 0.0)"
-  expect position(tab, "ball") == "translate(405.0 -80.0)"
-  expect position(tab, "teapot") == "translate(435.0 -80.0)"
+  expect position(tab, "ball") == "translate(403.0 -80.0)"
+  expect position(tab, "teapot") == "translate(437.0 -80.0)"
   expect tab.attribute(css(".juggler"), "transform") == "translate(420.0 78)"
 }
 
@@ -65,8 +65,8 @@ test "a double catch stops the month, with both things still showing" {
   expect hands(tab) == ["ball", "melon", "teapot", "empty", "crash"]
   expect tab.count(css(".crash")) == 1 and tab.count(css(".flying")) == 3
   expect tab.texts(css(".disc.unused")) == ["3", "4"]
-  expect position(tab, "ball") == "translate(205.0 0.0)"
-  expect position(tab, "melon") == "translate(235.0 0.0)"
+  expect position(tab, "ball") == "translate(203.0 0.0)"
+  expect position(tab, "melon") == "translate(237.0 0.0)"
 }
 
 test "the slider can't get past a double catch, but can go back" {

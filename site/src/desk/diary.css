@@ -15,3 +15,7 @@ li + li { border-top: 1px dashed var(--rule); }
 .note { max-width: 6rem; color: var(--faded-ink); font-size: 0.8rem; font-weight: 700; text-align: end; }
 [data-status=kept] .note { color: var(--green); }
 [data-status=missed] .note { color: var(--red); }
+
+@media (width < 1000px) {
+  .appointments { grid-column: 1 / -1; padding: 0.5rem 0.75rem 1rem; }
+}

@@ -5,7 +5,7 @@ import ../rules/replay { status }
 import ../wording
 
 pub view Diary(game: game) {
-  <section aria-labelledby="diary-title">
+  <section class="appointments" aria-labelledby="diary-title">
     <h3 id="diary-title">"The diary " <small>"what has to be in hand, and when"</small></h3>
     <ul class="diary">
       for appointment in game.puzzle.appointments {

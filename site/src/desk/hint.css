@@ -11,3 +11,9 @@ b {
   background: var(--sheet);
   text-align: center;
 }
+
+@media (width < 640px) {
+  .hint { flex-flow: row-reverse nowrap; margin: 0; }
+  p { white-space: nowrap; }
+  b { min-width: 1.1rem; }
+}

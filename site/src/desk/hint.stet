@@ -12,7 +12,7 @@ pub view Hint(solution: Pattern) {
       on.click={@revealed += 1}
     >
       <Icon name={icons.lightbulb}/>
-      if @revealed == 0 { "Hint" } else { "Another hint" }
+      "Hint"
     </button>
     <p aria-live="polite">
       if @revealed > 0 {

@@ -7,9 +7,9 @@ test "hints give away a winning list one throw at a time, and leave the player's
   tab = open_tab("/?month=june")
   tab.click("Hint")
   expect tab.texts(css(".hint b")) == ["7", "?", "?"]
-  tab.click("Another hint")
-  tab.click("Another hint")
-  expect tab.texts(css(".hint b")) == ["7", "4", "1"] and tab.is_disabled("Another hint")
+  tab.click("Hint")
+  tab.click("Hint")
+  expect tab.texts(css(".hint b")) == ["7", "4", "1"] and tab.is_disabled("Hint")
   expect heights(tab) == [4]
   try_list(tab, [7, 4, 1])
   expect verdict(tab)[0] == "A perfect month!"

@@ -32,3 +32,12 @@ button { touch-action: manipulation; }
 
 .caret { flex: none; width: 3px; margin: 1.9rem -0.15rem; border-radius: 2px; outline: none; }
 .caret:focus { background: var(--red); }
+
+@media (width < 640px) {
+  .throws { display: grid; grid-template-columns: 1fr auto; align-items: center; gap: 0.3rem 0.5rem; }
+  .tiles { grid-column: 1 / -1; gap: 0.3rem; min-width: 0; }
+  .tile button { height: 1.6rem; }
+  .height { font-size: 1.5rem; }
+  .balance { display: flex; align-items: center; height: 2rem; margin: 0; font-size: 0.78rem; line-height: 1.15; }
+  h3 { position: absolute; clip-path: inset(50%); }
+}

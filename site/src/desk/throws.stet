@@ -10,7 +10,7 @@ pub view Throws(game: game) {
   live count = game.pattern.heights.size
 
   <section class="throws" aria-labelledby="throws-title">
-    <h3 id="throws-title">"Your throws " <small>"in days, repeated all month"</small></h3>
+    <h3 id="throws-title">"Your throws " <small>"days in the air, on repeat"</small></h3>
     <div class="tiles">
       for place, height in game.pattern.heights key place {
         <Tile game={game} place={place} height={height}/>

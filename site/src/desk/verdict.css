@@ -9,3 +9,10 @@ p { margin: 0.15rem 0 0; font-size: 0.92rem; line-height: 1.35; }
 .onward { justify-self: start; border-color: var(--green); background: var(--green); color: white; font-weight: 700; }
 .onward:hover { background: #1a5e32; }
 .year-end { font-weight: 700; }
+
+@media (width < 640px) {
+  /* If this changed height, the buttons above it would move under the player's finger. */
+  .verdict { grid-auto-flow: column; grid-template-columns: 1fr; align-items: start; min-height: 3.5rem; }
+  strong, .won strong { font-size: 1rem; }
+  p { margin: 0; font-size: 0.82rem; line-height: 1.25; }
+}

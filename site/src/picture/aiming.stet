@@ -42,7 +42,9 @@ pub helper aiming(game: game) {
   pub fn cancel() { @drag = none }
 }
 
-fn date_under(row: Row, event: PointerEvent) -> Int { row.date_at(event.x / event.width) }
+fn date_under(row: Row, event: PointerEvent) -> Int {
+  row.date_at(event.x / event.width, event.y / event.height)
+}
 
 pub view AimedArc(aim: aiming, row: Row) {
   if aim.drag is some(drag) and drag.height() is some(height) {

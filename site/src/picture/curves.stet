@@ -31,17 +31,17 @@ pub fn Point.text(self) -> Text { "{@x.to_fixed(1)} {@y.to_fixed(1)}" }
 
 // Everything in the air is straight above the juggler, so things would hide each other wherever
 // their arcs cross. This has them step aside as they pass.
-pub fn spread_out(points: [Point]) -> List<Point> {
+pub fn spread_out(points: [Point], size: F64) -> List<Point> {
   List.filled_by(points.size, i => {
     point = points[i]
-    push = points[..i].sum(other => crowding(point, other))
-      - points[i + 1..].sum(other => crowding(point, other))
-    Point { ..point, x: point.x + 15.0 * push }
+    push = points[..i].sum(other => crowding(point, other, size))
+      - points[i + 1..].sum(other => crowding(point, other, size))
+    Point { ..point, x: point.x + push * size / 2.0 }
   })
 }
 
 // This is 1 for things at the same height, and falls to 0 once they're clear of each other.
-fn crowding(a: Point, b: Point) -> F64 {
-  gap = (a.y - b.y) / 34.0
+fn crowding(a: Point, b: Point, size: F64) -> F64 {
+  gap = (a.y - b.y) / size
   max(1.0 - gap * gap, 0.0)
 }

@@ -31,7 +31,8 @@ fn arc_of(flight: Flight, row: Row) -> Curve { curve(row.layout, flight.thrown, 
 
 pub view Flights(game: game, row: Row) {
   live sky = sky_at(game.run, game.time)
-  live points = spread_out(@sky.map(flight => arc_of(flight, row).point_at(game.time)))
+  live points =
+    spread_out(@sky.map(flight => arc_of(flight, row).point_at(game.time)), row.layout.thing_size)
 
   if hand_on(game.run, game.today, game.today) == :double_catch { <Crash date={game.today}/> }
   for i, flight in @sky key flight.thing {
@@ -40,7 +41,7 @@ pub view Flights(game: game, row: Row) {
       data-thing={flight.thing.name}
       transform="translate({@points[i].text()}) rotate({spin(flight, game.time)})"
     >
-      <Drawing thing={flight.thing} scale={1.1}/>
+      <Drawing thing={flight.thing} scale={row.layout.thing_size / 30.0}/>
     </g>
   }
 }

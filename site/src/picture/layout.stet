@@ -8,10 +8,17 @@ pub const ground = 78.0
 pub const page_height = 62.0
 pub const bottom = 200.0
 
-// `sky` is the height of the highest throw.
-pub data Layout { columns: Int, sky: F64 }
+// `sky` is the height of the highest throw, and `thing_size` the width of a thing in the air.
+pub data Layout { columns: Int, sky: F64, thing_size: F64 }
 
-pub const panorama = Layout { columns: 33, sky: 250.0 }
+pub const panorama = Layout { columns: 33, sky: 250.0, thing_size: 34.0 }
+
+// In a narrow window the strip wraps, as a line of text does, and arcs run on into the next row.
+pub fn layout_for(width: Int, height: Int) -> Layout {
+  is_phone_on_its_side = height < 500 and width >= 640
+  if width >= 1000 or is_phone_on_its_side { return panorama }
+  Layout { columns: if width >= 640 { 17 } else { 11 }, sky: 150.0, thing_size: 25.0 }
+}
 
 // The part of the strip that one picture shows.
 pub data Row { key first: Int, layout: Layout }
@@ -27,9 +34,11 @@ pub fn Row.has(self, date: Int) -> Bool { @first <= date <= @last() }
 // Whether any of an arc between these dates is in the row.
 pub fn Row.crosses(self, from: Int, to: Int) -> Bool { from <= @last() and to >= @first }
 
-// The date at a fraction of the way across the row.
-pub fn Row.date_at(self, across: F64) -> Int {
-  @first + (across * F64(@layout.columns)).floor().to_int_clamped(0, @layout.columns - 1)
+// The date at some fraction of the row's width and height. A drag may go on into another row.
+pub fn Row.date_at(self, across: F64, down: F64) -> Int {
+  column = (across * F64(@layout.columns)).floor().to_int_clamped(0, @layout.columns - 1)
+  rows_down = if @layout == panorama { 0 } else { down.floor().to_int_clamped(-3, 3) }
+  @first + rows_down * @layout.columns + column
 }
 
 pub fn Row.view_box(self) -> Text {

@@ -14,6 +14,10 @@ text { text-anchor: middle; fill: var(--ink); }
 .label { fill: #f6dfa4; stroke: #b98f35; stroke-width: 1.2; stroke-linejoin: round; }
 .occasion { font: italic 13px var(--font-heading); }
 
+/* At the edge of a row, a centered caption would be cut off. */
+.at-start { text-anchor: start; translate: -16px; }
+.at-end { text-anchor: end; translate: 16px; }
+
 .stamp circle { stroke: var(--paper); stroke-width: 1.5; }
 .stamp path { fill: none; stroke: white; stroke-width: 2.2; stroke-linecap: round; stroke-linejoin: round; }
 [data-status=kept] .label { fill: #d5efc8; stroke: var(--green); }

@@ -2,7 +2,7 @@
 import ../game { game }
 import ../rules/puzzle { Appointment }
 import ../rules/replay { Status, hand_on }
-import ./layout { ground, page_height, x_of }
+import ./layout { Row, ground, page_height, x_of }
 import ./things { Drawing }
 
 pub view DayPage(game: game, date: Int) {
@@ -36,7 +36,7 @@ pub view DayPage(game: game, date: Int) {
   </g>
 }
 
-pub view Tag(appointment: Appointment, status: Status) {
+pub view Tag(row: Row, appointment: Appointment, status: Status) {
   <g
     class="tag"
     data-status={status.name}
@@ -45,7 +45,14 @@ pub view Tag(appointment: Appointment, status: Status) {
   >
     <path class="label" d="M 0 1 l 17 11 v 26 q 0 4 -4 4 h -26 q -4 0 -4 -4 v -26 z"/>
     <g transform="translate(0 25)"><Drawing thing={appointment.thing} scale={0.85}/></g>
-    <text class="occasion" y="55">{appointment.occasion}</text>
+    <text
+      class="occasion"
+      class.at-start={appointment.date == row.first}
+      class.at-end={appointment.date == row.last()}
+      y="55"
+    >
+      {appointment.occasion}
+    </text>
     if status is :kept | :missed {
       <g transform="translate(16 11)">
         <g class="stamp">

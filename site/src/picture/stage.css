@@ -1,5 +1,6 @@
 .strip {
   overflow: clip;
+  scroll-margin-bottom: var(--dock-height, 0);
   background: linear-gradient(var(--sky-top), var(--sky-middle) 48%, var(--sky-low) 78%);
 }
 

@@ -5,22 +5,41 @@ import ./aiming { AimedArc, aiming }
 import ./arcs { Disc, PlannedArcs }
 import ./flights { Flights, Trails }
 import ./juggler { Juggler, Pedestal }
-import ./layout { Row, ground, panorama }
+import ./layout { Row, ground, layout_for, panorama }
 import ./pages { DayPage, Tag }
+
+var window_size = Window.size()
+live current_layout = layout_for(@window_size.0, @window_size.1)
+
+task watch_window {
+  loop {
+    await Window.wait_for(["resize"])
+    @window_size = Window.size()
+  }
+}
 
 pub view Stage(game: game) {
   live month = game.puzzle.month
   live aim = aiming(game)
+  live rows = @current_layout.rows(@month.last_date)
+  live juggler_row = game.today / @current_layout.columns
+
+  task follow_juggler {
+    run while game.phase != :planning and @current_layout != panorama
+    restart on @juggler_row
+
+    Window.scroll_into_view("row-{@rows[@juggler_row].first}")
+  }
 
   <div class="stage" role="img" aria-label="The calendar for {@month.title}">
-    for row in panorama.rows(@month.last_date) { <StageRow game={game} aim={@aim} row={row}/> }
+    for row in @rows { <StageRow game={game} aim={@aim} row={row}/> }
   </div>
 }
 
 view StageRow(game: game, aim: aiming, row: Row) {
   live month = game.puzzle.month
 
-  <div class="strip">
+  <div class="strip" id="row-{row.first}">
     <svg
       viewBox={row.view_box()}
       on.pointerdown={aim.press(row, event)}
@@ -37,7 +56,11 @@ view StageRow(game: game, aim: aiming, row: Row) {
         <DayPage game={game} date={date}/>
       }
       for appointment in game.puzzle.appointments if row.has(appointment.date) {
-        <Tag appointment={appointment} status={status(game.run, appointment, game.today)}/>
+        <Tag
+          row={row}
+          appointment={appointment}
+          status={status(game.run, appointment, game.today)}
+        />
       }
       if row.crosses(game.today, game.today + 1) {
         <Juggler time={game.time}/>

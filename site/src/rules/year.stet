@@ -3,7 +3,7 @@ import ./calendar { Date, Month }
 import ./puzzle { Appointment, Arrival, Puzzle, Thing }
 
 pub table introduction(month: Month) -> Str {
-  :january   => "The red ball comes down on the 1st, and the match is on the 5th. How high is that?"
+  :january   => "A throw of 3 stays up for three days. You throw the red ball on the 1st, and the match is on the 5th…"
   :february  => "A throw of 1 is hardly a throw at all. It's back in your hand tomorrow."
   :march     => "Not everything has to get there in one throw."
   :april     => "The melon is a day late, so something else has to come down on the 3rd."

@@ -1,0 +1,43 @@
+import test_tabs { BrowserTab, css, open_tab, wait }
+import ../helpers { hands, heights, try_list, write }
+
+with test_tabs
+
+fn phone(address: Str) -> BrowserTab {
+  tab = open_tab(address)
+  tab.resize(360, 740)
+  tab
+}
+
+test "the calendar wraps to fit the window, with each day shown once and the run unchanged" {
+  tab = open_tab("/")
+  try_list(tab, [4, 3])
+  for (width, rows) in [(1280, 1), (800, 2), (360, 3)] {
+    tab.resize(width, 800)
+    expect tab.count(css(".strip")) == rows and not tab.overflows_horizontally(css("html"))
+    expect tab.texts(css(".page .date")) == List.filled_by(31, i => "{i + 1}")
+    expect hands(tab) == ["ball", "melon", "teapot", "empty", "crash"]
+  }
+}
+
+test "the longest list fits on a phone" {
+  tab = phone("/?month=december")
+  write(tab, [10, 5, 5, 5, 5, 5, 5])
+  tab.click("Hint")
+  expect not tab.overflows_horizontally(css("html"))
+}
+
+test "on a phone, the window follows the juggler down the page" {
+  tab = phone("/")
+  tab.type("Day of the month", "25")
+  wait(1s)
+  (today, dock) = (tab.bounding_box(css(".page.today")), tab.bounding_box(css(".dock")))
+  expect today.y > 0.0 and today.y + today.height < dock.y
+}
+
+test "a throw can be dragged into the next row" {
+  tab = open_tab("/")
+  tab.resize(500, 1400)
+  tab.drag(css(".page[data-date='9'] .date"), css(".page[data-date='14'] .date"))
+  expect heights(tab) == [5]
+}
