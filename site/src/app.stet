@@ -9,12 +9,17 @@ import ./game
 import ./masthead { Masthead }
 import ./picture/stage { Stage }
 import ./rules/calendar { Month }
+import ./rules/lucky_dip { Difficulty, Ticket }
 import ./saved
 
-view Home(month: Month? = none) at "/" {
+view Home(month: Month? = none, dip: Difficulty? = none, ticket: Ticket? = none) at "/" {
   // This is chosen once, or winning the month would snatch it away.
   var first_unwon = saved.unwon_month(:january) else Month.january
-  live current = challenge.of_month(month else @first_unwon)
+  live current = if dip is some(difficulty) and ticket is some(number) {
+    challenge.of_ticket(difficulty, number)
+  } else {
+    challenge.of_month(month else @first_unwon)
+  }
 
   <Show key={@current.id} current={@current}/>
 }

@@ -10,6 +10,7 @@ const days_a_second = 3.0
 pub type Phase = planning | playing | paused | over
 
 pub helper game(given: Challenge) {
+  pub live dip = given.dip
   pub live puzzle = given.puzzle
   pub live thing_count = @puzzle.arrivals.size
   pub live solution = solver.shortest_solution(@puzzle) else panic("every puzzle can be won")

@@ -44,7 +44,7 @@ nav a[aria-current] { background: var(--starlight); color: var(--ink); font-weig
 
 .tools { display: flex; justify-content: end; gap: 0.2rem; }
 
-.tools > * {
+.tools .plain {
   display: flex;
   align-items: center;
   gap: 0.35rem;
@@ -56,10 +56,10 @@ nav a[aria-current] { background: var(--starlight); color: var(--ink); font-weig
   white-space: nowrap;
 }
 
-.tools > :hover { background: rgb(255 255 255 / 0.14); }
+.tools .plain:hover { background: rgb(255 255 255 / 0.14); }
 
 @media (width < 1280px) {
-  .words { position: absolute; clip-path: inset(50%); width: 1px; overflow: hidden; }
+  .tools :global(.words) { position: absolute; clip-path: inset(50%); width: 1px; overflow: hidden; }
 }
 
 @media (width < 1000px) {

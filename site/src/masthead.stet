@@ -1,6 +1,7 @@
 // The page's name, and a link to each month.
 import icons { Icon }
 import ./challenge { Challenge }
+import ./dip { DipMenu }
 import ./help { Help }
 import ./rules/calendar { Month }
 import ./saved
@@ -16,6 +17,7 @@ pub view Masthead(current: Challenge) {
       }
     </nav>
     <div class="tools">
+      <DipMenu class="plain"/>
       <button class="plain" on.click={@shows_help = true}>
         <Icon name={icons.circle_question_mark}/>
         <span class="words">"How to play"</span>

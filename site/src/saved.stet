@@ -33,7 +33,10 @@ pub fn keep_draft(challenge: Challenge, pattern: Pattern) {
   @drafts.change(it => it.patterns[challenge.id] = pattern)
 }
 
+// Only the months of the year have medals.
 pub fn keep_win(challenge: Challenge, pattern: Pattern) {
+  if challenge.dip is not none { return }
+
   @wins.change(it => {
     it.patterns[challenge.id] = better_of(challenge.puzzle, it.patterns.get(challenge.id), pattern)
   })

@@ -1,5 +1,6 @@
 // Says what to do, what's happening, or how it went.
 import icons { Icon }
+import ../dip { draw_ticket }
 import ../game { game }
 import ../saved
 import ../wording { Report }
@@ -29,7 +30,12 @@ pub view Verdict(game: game) {
 }
 
 view Onward(game: game) {
-  if saved.unwon_month(game.puzzle.month) is some(month) {
+  if game.dip is some(difficulty) {
+    <button class="onward" on.click={draw_ticket(difficulty)}>
+      "Draw another"
+      <Icon name={icons.dices}/>
+    </button>
+  } else if saved.unwon_month(game.puzzle.month) is some(month) {
     <a class="button onward" href="/?month={month.name}">
       "On to {month.title}"
       <Icon name={icons.arrow_right}/>

@@ -1,0 +1,33 @@
+import test_tabs { css, open_tab }
+import ./helpers { try_list, verdict }
+
+with test_tabs
+
+test "the menu draws a month, which stays the same after a reload and in a friend's browser" {
+  tab = open_tab("/")
+  tab.click("Lucky dip")
+  tab.click("Fiendish: 5 things")
+  diary = tab.texts(css(".diary li"))
+  expect tab.count(css(".flying")) == 5 and diary.size == 5
+  tab.reload()
+  expect tab.texts(css(".diary li")) == diary
+  expect open_tab(tab.address(), browser: "friend").texts(css(".diary li")) == diary
+}
+
+test "winning a lucky January earns nothing for the real one, and offers another of its kind" {
+  tab = open_tab("/?dip=tricky&ticket=2027")
+  expect tab.texts(css("h2")) == ["A lucky January"]
+  try_list(tab, [5, 2, 6, 3])
+  expect verdict(tab)[0] == "A perfect month!" and tab.count(css(".medal")) == 0
+  tab.click("Draw another")
+  expect tab.count(css(".flying")) == 4 and tab.is_visible("Start the month")
+  expect not tab.address().ends_with("=2027")
+}
+
+test "a ticket that doesn't exist opens the ordinary calendar" {
+  for query in [
+    "dip=tricky", "dip=tricky&ticket=-1", "dip=tricky&ticket=100000", "dip=x&ticket=1",
+  ] {
+    expect open_tab("/?{query}").texts(css("h2")) == ["January"]
+  }
+}
