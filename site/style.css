@@ -16,10 +16,42 @@
   --green: #22753f;
   --gold: #ffd479;
   --starlight: #fdf6e6;
+}
 
+[data-season=winter] {
   --sky-top: #111737;
   --sky-middle: #243168;
-  --sky-low: #56629f;
+  --sky-low: #7384c0;
+  --far-hills: #44528f;
+  --near-hills: #2b3568;
+  --leaves: #a9b8e2;
+}
+
+[data-season=spring] {
+  --sky-top: #0b2235;
+  --sky-middle: #144c60;
+  --sky-low: #6db5a2;
+  --far-hills: #2b6d68;
+  --near-hills: #17484b;
+  --leaves: #d99bb4;
+}
+
+[data-season=summer] {
+  --sky-top: #1b1542;
+  --sky-middle: #4a2a6e;
+  --sky-low: #e8896c;
+  --far-hills: #77406f;
+  --near-hills: #412654;
+  --leaves: #4f8a68;
+}
+
+[data-season=autumn] {
+  --sky-top: #22122b;
+  --sky-middle: #52233c;
+  --sky-low: #d0803f;
+  --far-hills: #743a38;
+  --near-hills: #42212c;
+  --leaves: #d98a35;
 }
 
 body { color: var(--ink); background: var(--paper); }

@@ -7,6 +7,7 @@ import ./desk/typing
 import ./desk/verdict { Verdict }
 import ./game
 import ./masthead { Masthead }
+import ./picture/scenery { season_of }
 import ./picture/stage { Stage }
 import ./rules/calendar { Month }
 import ./rules/lucky_dip { Difficulty, Ticket }
@@ -28,7 +29,11 @@ view Show(current: Challenge) {
   live attempt = game.game(current)
 
   <title>"{current.title} · Thrown Into Next Week"</title>
-  <div class="app light" on.keydown={typing.press_key_elsewhere(@attempt, event)}>
+  <div
+    class="app light"
+    data-season={season_of(current.puzzle.month).name}
+    on.keydown={typing.press_key_elsewhere(@attempt, event)}
+  >
     <Masthead current={current}/>
     <main>
       <hgroup class="billing">

@@ -5,7 +5,13 @@ import ./rules/puzzle { Puzzle }
 import ./rules/year
 
 // `id` is what its lists are saved under, and `dip` is none for a month of the year.
-pub data Challenge { id: Text, title: Text, introduction: Text, puzzle: Puzzle, dip: Difficulty? = none }
+pub data Challenge {
+  id: Text,
+  title: Text,
+  introduction: Text,
+  puzzle: Puzzle,
+  dip: Difficulty? = none,
+}
 
 pub fn of_month(month: Month) -> Challenge {
   Challenge {

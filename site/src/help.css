@@ -1,9 +1,13 @@
 .help { width: min(34rem, 100vw - 2rem); background: var(--sheet); color: var(--ink); }
 
 h2 { margin: 0; font-size: 1.7rem; }
-p, ul, dl { margin: 0.8rem 0; line-height: 1.45; }
+.help p, ul, dl { margin: 0.8rem 0; color: inherit; line-height: 1.45; }
 ul { display: grid; gap: 0.4rem; padding: 0; list-style: none; }
 li { display: flex; align-items: center; gap: 0.7rem; margin: 0; }
 
-dl { grid-template-columns: auto 1fr; gap: 0.3rem 1rem; font-size: 0.88rem; }
+dl { display: grid; grid-template-columns: auto 1fr; gap: 0.3rem 1rem; font-size: 0.88rem; }
 dt, dd { margin: 0; }
+
+@media (hover: none) and (width < 640px) {
+  dl { display: none; }
+}

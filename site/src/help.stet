@@ -31,7 +31,7 @@ pub view Help(on.close) {
       "Win with the shortest list for a star. Real jugglers write their tricks this way, and call "
       "it siteswap."
     </p>
-    <dl class="wide-only">
+    <dl>
       <dt><KeyCaps keys="1"/>" to "<KeyCaps keys="9"/></dt>
       <dd>"Type a new list, or type over the throw that you're on"</dd>
       <dt><KeyCaps keys="up"/>" "<KeyCaps keys="down"/></dt>

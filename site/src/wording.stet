@@ -82,7 +82,7 @@ pub fn final_report(run: Run, shortest: Int) -> Report {
   }
 
   if run.pattern.heights.size > shortest {
-    detail = "Every appointment kept. For the star, do it with a list of {shortest}."
+    detail = "Every appointment kept. For the star, do it with {shortest} numbers."
     return Report { headline: "Bravo!", detail }
   }
 

@@ -7,12 +7,12 @@
   list-style: none;
 }
 
-li { display: flex; align-items: center; gap: 0.5rem; min-height: 2.4rem; margin: 0; line-height: 1.15; }
+li { display: flex; align-items: center; gap: 0.5rem; min-height: 2.25rem; margin: 0; line-height: 1.15; }
 li + li { border-top: 1px dashed var(--rule); }
 
 .when { flex: none; width: 3.3rem; font-size: 0.85rem; font-weight: 700; }
 .what { flex: 1; font: 1rem / 1.1 var(--font-heading); }
-.note { max-width: 6rem; color: var(--faded-ink); font-size: 0.8rem; font-weight: 700; text-align: end; }
+.note { max-width: 8rem; color: var(--faded-ink); font-size: 0.8rem; font-weight: 700; text-align: end; }
 [data-status=kept] .note { color: var(--green); }
 [data-status=missed] .note { color: var(--red); }
 

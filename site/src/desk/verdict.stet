@@ -9,7 +9,7 @@ pub view Verdict(game: game) {
   live shortest = game.solution.heights.size
   live goal = Report {
     headline: "Catch one thing a day, and keep the diary.",
-    detail: "Each day's catch goes back up for the next number in your list. A list of {@shortest} is enough.",
+    detail: "Each day's catch goes back up for the next number in your list. It can be done with {@shortest} numbers.",
   }
 
   // The words hold still while the month plays, since a screen reader says each change.

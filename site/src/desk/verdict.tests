@@ -5,7 +5,7 @@ with test_tabs
 
 test "the shortest list wins a perfect month, but not until the month is over" {
   tab = open_tab("/")
-  expect verdict(tab)[1].ends_with("A list of 2 is enough.")
+  expect verdict(tab)[1].ends_with("It can be done with 2 numbers.")
   write(tab, [4, 2])
   tab.set_frame_rate(10)
   tab.click("Start the month")
@@ -18,7 +18,7 @@ test "the shortest list wins a perfect month, but not until the month is over" {
 test "a longer list wins too, and is told that there's a shorter one" {
   tab = open_tab("/")
   try_list(tab, [4, 2, 4, 2])
-  expect verdict(tab) == ["Bravo!", "Every appointment kept. For the star, do it with a list of 2."]
+  expect verdict(tab) == ["Bravo!", "Every appointment kept. For the star, do it with 2 numbers."]
 }
 
 test "missed appointments and empty hands are counted" {
@@ -54,4 +54,12 @@ test "stopping on a day tells what happens on it" {
   expect verdict(tab) == ["Saturday the 2nd", "You catch the melon, and throw it for 8 days."]
   tab.type("Day of the month", "12")
   expect verdict(tab) == ["Tuesday the 12th", "Nothing comes down, so there's nothing to throw."]
+}
+
+test "only a win sets off fireworks" {
+  tab = open_tab("/")
+  try_list(tab, [4])
+  expect tab.count(css(".firework")) == 0
+  try_list(tab, [4, 2])
+  expect tab.count(css(".firework")) == 3
 }

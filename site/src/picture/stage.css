@@ -1,7 +1,7 @@
 .strip {
   overflow: clip;
   scroll-margin-bottom: var(--dock-height, 0);
-  background: linear-gradient(var(--sky-top), var(--sky-middle) 48%, var(--sky-low) 78%);
+  background: linear-gradient(var(--sky-top), var(--sky-middle) 46%, var(--sky-low) 70%);
 }
 
 /* On a wide window the picture stops growing, and the ground runs on past its edges. */
@@ -16,4 +16,4 @@ svg {
   touch-action: pan-y pinch-zoom;
 }
 
-.ground { fill: var(--paper); }
+.strip:only-child svg { width: 95%; }

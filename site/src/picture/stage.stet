@@ -5,8 +5,9 @@ import ./aiming { AimedArc, aiming }
 import ./arcs { Disc, PlannedArcs }
 import ./flights { Flights, Trails }
 import ./juggler { Juggler, Pedestal }
-import ./layout { Row, ground, layout_for, panorama }
+import ./layout { Row, layout_for, panorama }
 import ./pages { DayPage, Tag }
+import ./scenery { Firework, Scenery }
 
 var window_size = Window.size()
 live current_layout = layout_for(@window_size.0, @window_size.1)
@@ -47,7 +48,7 @@ view StageRow(game: game, aim: aiming, row: Row) {
       on.pointerup={aim.release(event)}
       on.pointercancel={aim.cancel()}
     >
-      <rect class="ground" x="-4000" y={ground + 6.0} width="10000" height="200"/>
+      <Scenery month={@month} row={row}/>
       <PlannedArcs game={game} row={row}/>
       <Trails game={game} row={row}/>
       if row.has(0) { <Pedestal/> }
@@ -65,6 +66,11 @@ view StageRow(game: game, aim: aiming, row: Row) {
       if row.crosses(game.today, game.today + 1) {
         <Juggler time={game.time}/>
         <Flights game={game} row={row}/>
+      }
+      if game.is_won {
+        for number, appointment in game.puzzle.appointments if row.has(appointment.date) {
+          <Firework appointment={appointment} number={number} row={row}/>
+        }
       }
       <AimedArc aim={aim} row={row}/>
     </svg>
