@@ -12,6 +12,9 @@ import ./picture/stage { Stage }
 import ./rules/calendar { Month }
 import ./rules/lucky_dip { Difficulty, Ticket }
 import ./saved
+import ./speaker { BrowserSpeaker, Speaker }
+
+with Speaker = BrowserSpeaker {}
 
 view Home(month: Month? = none, dip: Difficulty? = none, ticket: Ticket? = none) at "/" {
   // This is chosen once, or winning the month would snatch it away.

@@ -1,6 +1,7 @@
 import test_tabs { css, open_tab }
+import ./helpers { Silence }
 
-with test_tabs
+with test_tabs, Speaker = Silence {}
 
 test "January has its 31 days, and a tag under each appointment" {
   tab = open_tab("/")

@@ -1,7 +1,8 @@
 import test_tabs { css, open_tab }
-import ./helpers { try_list, verdict }
+import ./helpers { Silence, try_list, verdict }
+import ./speaker { Speaker }
 
-with test_tabs
+with test_tabs, Speaker = Silence {}
 
 test "the menu draws a month, which stays the same after a reload and in a friend's browser" {
   tab = open_tab("/")

@@ -4,6 +4,7 @@ import ./rules/pattern { Height, Pattern }
 import ./rules/run { play }
 import ./rules/solver
 import ./saved
+import ./sound
 
 const days_a_second = 3.0
 
@@ -55,11 +56,16 @@ pub helper game(given: Challenge) {
 
   fn move_to(wanted: F64) {
     end = F64(@run.days.size)
+    (day_before, was_over) = (@today, @phase == :over)
     @time = wanted.clamp(0.0, end)
-    if @time < end { return }
+    if @today != day_before { sound.play_day(@run, @today) }
+    if @time < end or was_over { return }
 
     @is_playing = false
-    if @run.is_won() { saved.keep_win(given, @pattern) }
+    if @run.is_won() {
+      saved.keep_win(given, @pattern)
+      sound.play_fanfare()
+    }
   }
 
   pub fn play_or_pause() {

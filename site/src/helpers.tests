@@ -1,5 +1,13 @@
 // Steps and readings that the page tests share.
 import test_tabs { BrowserTab, css }
+import ./speaker { Note, Speaker }
+
+// Real sound would move each test to Chromium, which is much slower.
+pub data Silence {}
+
+pub Silence is Speaker {
+  fn ring(self, _note: Note) {}
+}
 
 pub fn heights(tab: BrowserTab) -> List<Int> {
   tab.texts(css(".tile .height")).map(text => text.to_int() else panic("a tile has no number"))

@@ -5,6 +5,7 @@ import ./dip { DipMenu }
 import ./help { Help }
 import ./rules/calendar { Month }
 import ./saved
+import ./sound
 
 pub view Masthead(current: Challenge) {
   var shows_help = false
@@ -21,6 +22,15 @@ pub view Masthead(current: Challenge) {
       <button class="plain" on.click={@shows_help = true}>
         <Icon name={icons.circle_question_mark}/>
         <span class="words">"How to play"</span>
+      </button>
+      <button
+        class="plain"
+        aria-label="Mute"
+        aria-pressed={sound.is_muted}
+        data-tip={if sound.is_muted { "Turn the sound on" } else { "Turn the sound off" }}
+        on.click={sound.toggle()}
+      >
+        <Icon name={if sound.is_muted { icons.volume_x } else { icons.volume_2 }}/>
       </button>
     </div>
   </header>

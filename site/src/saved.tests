@@ -1,7 +1,8 @@
 import test_tabs { css, open_tab, wait }
-import ./helpers { heights, today, try_list, verdict, write }
+import ./helpers { Silence, heights, today, try_list, verdict, write }
+import ./speaker { Speaker }
 
-with test_tabs
+with test_tabs, Speaker = Silence {}
 
 test "each month keeps its own list, through a reload" {
   tab = open_tab("/")

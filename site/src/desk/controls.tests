@@ -1,7 +1,8 @@
 import test_tabs { BrowserTab, css, open_tab, wait }
-import ../helpers { hands, spans, today, write }
+import ../helpers { Silence, hands, spans, today, write }
+import ../speaker { Speaker }
 
-with test_tabs
+with test_tabs, Speaker = Silence {}
 
 fn position(tab: BrowserTab, thing: Str) -> Text {
   transform = tab.attribute(css(".flying[data-thing={thing}]"), "transform") else ""

@@ -1,7 +1,8 @@
 import test_tabs { BrowserTab, css, open_tab }
-import ../helpers { try_list, write }
+import ../helpers { Silence, try_list, write }
+import ../speaker { Speaker }
 
-with test_tabs
+with test_tabs, Speaker = Silence {}
 
 fn notes(tab: BrowserTab) -> List<Text> {
   tab.texts(css(".diary li[data-status]:not([data-status=upcoming]) .note"))

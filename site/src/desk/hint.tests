@@ -1,7 +1,8 @@
 import test_tabs { css, open_tab }
-import ../helpers { heights, try_list, verdict }
+import ../helpers { Silence, heights, try_list, verdict }
+import ../speaker { Speaker }
 
-with test_tabs
+with test_tabs, Speaker = Silence {}
 
 test "hints give away a winning list one throw at a time, and leave the player's list alone" {
   tab = open_tab("/?month=june")

@@ -1,7 +1,8 @@
 import test_tabs { css, open_tab }
-import ../helpers { heights, spans, write }
+import ../helpers { Silence, heights, spans, write }
+import ../speaker { Speaker }
 
-with test_tabs
+with test_tabs, Speaker = Silence {}
 
 test "the list repeats along the calendar, with a pencil arc to where each throw lands" {
   tab = open_tab("/")

@@ -1,7 +1,8 @@
 import test_tabs { BrowserTab, open_tab, wait }
-import ../helpers { heights, today }
+import ../helpers { Silence, heights, today }
+import ../speaker { Speaker }
 
-with test_tabs
+with test_tabs, Speaker = Silence {}
 
 fn press_all(tab: BrowserTab, keys: Str) {
   for key in keys.words() { tab.press(key) }

@@ -1,7 +1,8 @@
 import test_tabs { css, open_tab, wait }
-import ../helpers { try_list, verdict, write }
+import ../helpers { Silence, try_list, verdict, write }
+import ../speaker { Speaker }
 
-with test_tabs
+with test_tabs, Speaker = Silence {}
 
 test "the shortest list wins a perfect month, but not until the month is over" {
   tab = open_tab("/")

@@ -1,7 +1,8 @@
 import test_tabs { BrowserTab, css, open_tab }
-import ../helpers { heights, today, try_list, write }
+import ../helpers { Silence, heights, today, try_list, write }
+import ../speaker { Speaker }
 
-with test_tabs
+with test_tabs, Speaker = Silence {}
 
 fn point_at_date(tab: BrowserTab, date: Int) { tab.hover(css(".page[data-date='{date}'] .date")) }
 

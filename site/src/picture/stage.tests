@@ -1,7 +1,8 @@
 import test_tabs { BrowserTab, css, open_tab, wait }
-import ../helpers { hands, heights, try_list, write }
+import ../helpers { Silence, hands, heights, try_list, write }
+import ../speaker { Speaker }
 
-with test_tabs
+with test_tabs, Speaker = Silence {}
 
 fn phone(address: Str) -> BrowserTab {
   tab = open_tab(address)

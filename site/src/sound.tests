@@ -1,0 +1,28 @@
+import test_tabs { open_tab, wait }
+import ./helpers { Silence, try_list, write }
+
+fn pitches() -> List<F64> { Speaker.ring.calls.map(call => call.args.note.pitch) }
+
+test "each catch sounds its thing's note, and a kept appointment adds a chime"
+    with test_tabs, Speaker = Silence {} {
+  tab = open_tab("/")
+  write(tab, [4, 2])
+  expect pitches().is_empty()
+  tab.click("Start the month")
+  wait(1800ms)
+  expect pitches() == [523.25, 392.0, 659.25, 392.0, 523.25, 1569.75]
+}
+
+test "muting silences everything, and is remembered" with test_tabs, Speaker = Silence {} {
+  tab = open_tab("/")
+  tab.click("Mute")
+  tab.reload()
+  try_list(tab, [4, 2])
+  expect pitches().is_empty() and tab.attribute("Mute", "aria-pressed") == "true"
+}
+
+test "a month can be won with the browser's real audio" with test_tabs {
+  tab = open_tab("/")
+  try_list(tab, [4, 2])
+  expect tab.is_visible("A perfect month!")
+}
