@@ -58,3 +58,14 @@ test "a month that can't be won has no solution" {
   expect shortest_solution(february([1, 2, 2])) is none
   expect shortest_solution(february([])) is none
 }
+
+// The page tells the player that the average has to be this.
+test "every steady list averages the number of things" {
+  for dates in openings {
+    for length in 1..=longest_pattern {
+      for pattern in steady_patterns(february(dates).arrivals, length) {
+        expect pattern.heights.sum(height => Int(height)) == dates.size * length
+      }
+    }
+  }
+}
