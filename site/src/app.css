@@ -26,8 +26,12 @@ main { position: relative; }
 
 .dock { display: contents; }
 
-@media (width < 1000px) {
+@media (width < 1240px) {
   .billing { position: static; padding: 0.25rem 1rem 0; background: var(--sky-top); }
+  .desk { grid-template-columns: minmax(0, 1fr) minmax(0, 0.9fr) minmax(0, 1.15fr); column-gap: 1.25rem; padding-inline: 1.25rem; }
+}
+
+@media (width < 1000px) {
   .billing h2 { font-size: 1.7rem; }
   .billing p { font-size: 1rem; line-height: 1.25; }
   .desk { grid-template-columns: 1fr 1fr; padding-inline: 1rem; }

@@ -16,6 +16,10 @@ li + li { border-top: 1px dashed var(--rule); }
 [data-status=kept] .note { color: var(--green); }
 [data-status=missed] .note { color: var(--red); }
 
+@media (width < 1240px) {
+  .note { max-width: 5.2rem; }
+}
+
 @media (width < 1000px) {
   .appointments { grid-column: 1 / -1; padding: 0.5rem 0.75rem 1rem; }
 }

@@ -33,6 +33,10 @@ button { touch-action: manipulation; }
 .caret { flex: none; width: 3px; margin: 1.9rem -0.15rem; border-radius: 2px; outline: none; }
 .caret:focus { background: var(--red); }
 
+@media (width < 1240px) {
+  .height { font-size: 1.8rem; }
+}
+
 @media (width < 640px) {
   .throws { display: grid; grid-template-columns: 1fr auto; align-items: center; gap: 0.3rem 0.5rem; }
   .tiles { grid-column: 1 / -1; gap: 0.3rem; min-width: 0; }
