@@ -16,6 +16,7 @@ test "the diary lists each appointment, and marks it on its day and no sooner" {
   tab = open_tab("/")
   expect tab.texts(css(".diary .when")) == ["Tue 5", "Sun 10", "Tue 19"]
   expect tab.texts(css(".diary .what"))[1] == "The melon for Sunday lunch"
+  expect tab.attribute(css(".diary li:last-child .drawing"), "data-thing") == "teapot"
   write(tab, [4, 2])
   tab.type("Day of the month", "9")
   expect notes(tab) == ["Kept"] and tags(tab) == ["kept", "upcoming", "upcoming"]
@@ -30,6 +31,7 @@ test "it says why each appointment was missed" {
   try_list(tab, [8])
   expect notes(tab) == ["Came empty-handed", "Kept", "Kept"]
   expect tags(tab) == ["missed", "kept", "kept"]
+  expect tab.count(css(".tag .tick")) == 2 and tab.count(css(".tag .cross")) == 1
   try_list(tab, [4, 3])
   expect notes(tab) == ["Dropped everything", "Never reached", "Never reached"]
   expect tags(tab) == ["missed", "cut_off", "cut_off"]

@@ -1,4 +1,4 @@
-import test_tabs { BrowserTab, css, open_tab }
+import test_tabs { BrowserTab, css, open_blank_tab, open_tab }
 import ../helpers { Silence, heights, today, try_list, write }
 import ../speaker { Speaker }
 
@@ -48,4 +48,23 @@ test "a drag still works if the list gets shorter under it" {
   tab.press("2")
   tab.pointer_up()
   expect heights(tab) == [6]
+}
+
+test "on a phone, a finger that slides along aims a throw, and one that scrolls doesn't" {
+  tab = open_blank_tab()
+  tab.add_touch_screen()
+  tab.resize(440, 900)
+  tab.visit("/")
+
+  // In the drawing, the 1st runs from x = 40 to 80, and y = 100 is on its page.
+  row = css("#row-0 svg")
+  tab.finger_down(row, 60, 100)
+  for x in [100.0, 180.0, 260.0] { tab.finger_move(row, x, 100) }
+  tab.finger_up()
+  expect heights(tab) == [5]
+
+  tab.finger_down(row, 79, 100)
+  for y in [95.0, 60.0, -20.0] { tab.finger_move(row, 82, y) }
+  tab.finger_up()
+  expect heights(tab) == [5] and tab.count(css(".aim")) == 0
 }

@@ -32,7 +32,7 @@ pub view Disc(game: game, date: Int) {
     class.selected={is_picked_out(game, date)}
     class.thrown={@hand is some(:holding(_))}
     class.unused={@hand is some(:empty | :double_catch)}
-    style.color={if @hand is some(:holding(thing)) { color(thing) } else { "inherit" }}
+    color={if @hand is some(:holding(thing)) { color(thing) }}
     data-date={date}
     transform="translate({x_of(date)} 0)"
   >

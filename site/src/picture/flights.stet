@@ -20,8 +20,9 @@ pub view Trails(game: game, row: Row) {
   }
   for flight in @aloft if row.crosses(flight.thrown, flight.lands) key flight.thing {
     arc = arc_of(flight, row)
-    <g stroke={color(flight.thing)}>
+    <g class="aloft" data-thing={flight.thing.name} stroke={color(flight.thing)}>
       <path class="behind" d={arc.path_between(arc.from, game.time)}/>
+      // This is drawn back from the landing, so that its dots hold still.
       <path class="ahead" d={arc.path_between(arc.to, game.time)}/>
     </g>
   }

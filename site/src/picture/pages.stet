@@ -57,9 +57,11 @@ pub view Tag(row: Row, appointment: Appointment, status: Status) {
       <g transform="translate(16 11)">
         <g class="stamp">
           <circle r="8.5"/>
-          <path
-            d={if status == :kept { "M -4 0 l 3 3 l 5 -6" } else { "M -3 -3 l 6 6 m 0 -6 l -6 6" }}
-          />
+          if status == :kept {
+            <path class="tick" d="M -4 0 l 3 3 l 5 -6"/>
+          } else {
+            <path class="cross" d="M -3 -3 l 6 6 m 0 -6 l -6 6"/>
+          }
         </g>
       </g>
     }

@@ -1,0 +1,11 @@
+import ./year
+
+// With an empty diary, January can be won by a plain 3.
+fn free_january() -> Puzzle { Puzzle { ..year.puzzle_for(:january), appointments: [] } }
+
+test "only the shortest list earns a star, and even one more number makes it a tick" {
+  expect medal_for(free_january(), Pattern { heights: [3] }) == :star
+  expect medal_for(free_january(), Pattern { heights: [4, 2] }) == :tick
+  expect medal_for(free_january(), Pattern { heights: [4] }) == :unearned
+  expect medal_for(free_january(), none) == :unearned
+}
