@@ -1,3 +1,4 @@
+// Picks the puzzle that the address names, and lays out the page around it.
 import widgets/tooltips
 import ./challenge { Challenge }
 import ./desk/controls { Controls }
