@@ -16,6 +16,12 @@ pub table Thing | noun: Str {
 // Each thing is still up from last month, and first comes down on this date.
 pub data Arrival { thing: Thing, date: Date }
 
+// The solver needs a whole pass through the longest list to fit after each arrival, even in
+// February.
+pub spec fn arrive_in_time(arrivals: [Arrival]) -> Bool {
+  every arrival in arrivals { arrival.date <= 21 }
+}
+
 // The occasion is worded to follow "for", as in "the match".
 pub data Appointment { key date: Date, thing: Thing, occasion: Text }
 

@@ -1,6 +1,6 @@
 // The twelve months that were written by hand, which get harder as the year goes on.
 import ./calendar { Date, Month }
-import ./puzzle { Appointment, Arrival, Puzzle, Thing }
+import ./puzzle { Appointment, Arrival, Puzzle, Thing, arrive_in_time }
 
 pub table introduction(month: Month) -> Str {
   :january   => "A throw of 3 stays up for three days. You throw the red ball on the 1st, and the match is on the 5th…"
@@ -18,6 +18,8 @@ pub table introduction(month: Month) -> Str {
 }
 
 pub fn puzzle_for(month: Month) -> Puzzle {
+  claim result.month == month and arrive_in_time(result.arrivals)
+
   Puzzle {
     month,
     arrivals: arrivals(month).map(((date, thing)) => Arrival { thing, date }),
