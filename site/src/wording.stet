@@ -71,6 +71,10 @@ pub fn day_report(run: Run, day: Day) -> Report {
 
 // How a whole run turned out. `shortest` is the length of the shortest list that wins.
 pub fn final_report(run: Run, shortest: Int) -> Report {
+  claim (result.headline == "A perfect month!")
+    == (run.is_won() and run.pattern.heights.size <= shortest)
+  claim (result.headline == "Bravo!") == (run.is_won() and run.pattern.heights.size > shortest)
+
   last = run.last_day()
   if last.hand == :double_catch {
     headline = "Double catch on {day_name(run.puzzle.month, last.date)}!"

@@ -1,6 +1,6 @@
 // What a player has earned. It's worked out again from their best list, and never stored.
 import ./pattern { Pattern }
-import ./puzzle { Puzzle }
+import ./puzzle { Puzzle, arrive_in_time }
 import ./run { play }
 import ./solver
 
@@ -12,6 +12,13 @@ pub table Medal | meaning: Str {
 
 pub fn medal_for(puzzle: Puzzle, best: read Pattern?) -> Medal {
   claim (result != :unearned) == (best is some(pattern) and play(puzzle, pattern).is_won())
+
+  // A win gets the star just when no shorter list would have won.
+  claim if arrive_in_time(puzzle.arrivals) and best is some(pattern) and result != :unearned {
+    (result == :star) == every other: Pattern {
+      if play(puzzle, other).is_won() { pattern.heights.size <= other.heights.size }
+    }
+  }
 
   pattern = best else return :unearned
   if not play(puzzle, pattern).is_won() { return :unearned }
@@ -28,7 +35,18 @@ pub fn better_of(puzzle: Puzzle, best: read Pattern?, winner: Pattern) -> Patter
     result.heights.size == min(earlier.heights.size, winner.heights.size)
   }
 
+  // A win is never given up for a list that loses, however short that is.
+  claim if play(puzzle, winner).is_won() { play(puzzle, result).is_won() }
+
   earlier = best else return winner
   is_shorter = earlier.heights.size < winner.heights.size
   if is_shorter and play(puzzle, earlier).is_won() { earlier } else { winner }
+}
+
+// Saving a win earns its medal, and never takes away a better one.
+pub proof fn winning_never_costs_a_medal(puzzle: Puzzle, best: Pattern?, winner: Pattern) {
+  require play(puzzle, winner).is_won()
+
+  spec medal = medal_for(puzzle, better_of(puzzle, best, winner))
+  claim Int(medal) == max(Int(medal_for(puzzle, best)), Int(medal_for(puzzle, winner)))
 }
