@@ -1,9 +1,10 @@
 // The sentences that the page builds from a puzzle or a run.
 import ./rules/calendar { Month }
 import ./rules/pattern { Pattern }
-import ./rules/puzzle { Appointment }
+import ./rules/puzzle { Appointment, arrive_in_time }
 import ./rules/replay { status }
 import ./rules/run { Day, Run }
+import ./rules/solver
 
 pub fn ordinal(date: Int) -> Text {
   ending = match date {
@@ -26,6 +27,15 @@ fn listed(items: [Text]) -> Text {
 
 // Things only stay up, and hands only stay full, if the throws average the number of things.
 pub fn is_balanced(pattern: Pattern, thing_count: Int) -> Bool {
+  // The player is never warned off a list that would win.
+  claim every run: Run {
+    if run.is_won() and run.pattern == pattern and arrive_in_time(run.puzzle.arrivals) {
+      result == (thing_count == run.puzzle.arrivals.size)
+    }
+  } by {
+    solver.winners_are_balanced(run)
+  }
+
   pattern.heights.sum(height => Int(height)) == thing_count * pattern.heights.size
 }
 

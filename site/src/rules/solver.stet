@@ -88,6 +88,23 @@ fn aim_throws(heights: List<Height>, free: [Int]) -> List<Pattern> {
   found
 }
 
+// The page tells the player that a list has to average the number of things.
+pub proof fn winners_are_balanced(run: Run) {
+  require run.is_won(), arrive_in_time(run.puzzle.arrivals)
+
+  spec heights = run.pattern.heights
+  claim heights.sum(height => Int(height)) == run.puzzle.arrivals.size * heights.size
+
+  spec taken = run.puzzle.arrivals.map(arrival => arrival.date)
+  spec first_days = range_list(1, heights.size + 1)
+  spec landings = first_days.map(date => landing(run.pattern, date))
+  spec moved = taken.map(date => date + heights.size)
+  fills_needed_dates(run)
+  same_dates_same_sum(landings + taken, first_days + moved)
+  sum_of_landings(run.pattern, heights.size)
+  sum_of_moved(taken, heights.size)
+}
+
 spec fn is_sought(run: Run, arrivals: [Arrival], length: Int) -> Bool {
   run.is_won()
     and run.puzzle.arrivals == arrivals

@@ -208,3 +208,85 @@ proof fn takes_next_throw(heights: [Height], free: [Int]) {
     removes_one(free, landing(pattern, today))
   }
 }
+
+// The average follows from adding up the dates that one pass fills, in two ways.
+
+proof fn arrival_is_needed(run: Run, thing: Int) {
+  require run.is_won(), arrive_in_time(run.puzzle.arrivals), 0 <= thing < run.puzzle.arrivals.size
+
+  spec length = run.pattern.heights.size
+  spec date = run.puzzle.arrivals[thing].date
+  claim date <= length or is_arrival(run.puzzle.arrivals, date - length)
+
+  arrival_is_caught(run, thing)
+  if date > length {
+    catch_has_source(run, date - length)
+    spec earlier = source(run, date - length)
+    if earlier >= 1 {
+      repeats(run.pattern, earlier)
+      throw_is_caught(run, earlier + length)
+    }
+  }
+}
+
+proof fn fills_needed_dates(run: Run) {
+  require run.is_won(), arrive_in_time(run.puzzle.arrivals)
+
+  spec length = run.pattern.heights.size
+  spec taken = run.puzzle.arrivals.map(arrival => arrival.date)
+  spec filled = range_list(1, length + 1).map(date => landing(run.pattern, date)) + taken
+  spec needed = range_list(1, length + 1) + taken.map(date => date + length)
+  claim filled.all_distinct(date => date)
+  claim every date in filled { needed.has(date) }
+
+  arrivals_differ(run)
+  prove every date in 1..=length {
+    source(run, landing(run.pattern, date)) == date
+      and is_free(run.puzzle.arrivals, length, landing(run.pattern, date))
+  } by {
+    repeats(run.pattern, date)
+    throw_is_caught(run, date)
+    landing_is_free(run, date)
+  }
+
+  prove every i, arrival in run.puzzle.arrivals {
+    arrival.date <= length or is_arrival(run.puzzle.arrivals, arrival.date - length)
+  } by {
+    arrival_is_needed(run, i)
+  }
+
+  prove every date in 1..=length { needed[date - 1] == date }
+  prove every i, arrival in run.puzzle.arrivals { needed[length + i] == arrival.date + length }
+  prove every date in filled {
+    1 <= date <= length or is_arrival(run.puzzle.arrivals, date - length)
+  }
+
+  prove every date in 1..=length { needed.has(date) }
+  prove every arrival in run.puzzle.arrivals { needed.has(arrival.date + length) }
+}
+
+proof fn same_dates_same_sum(some_dates: [Int], others: [Int]) {
+  require some_dates.size == others.size, some_dates.all_distinct(date => date)
+  require every date in some_dates { others.has(date) }
+  claim some_dates.sum() == others.sum()
+
+  if some_dates.last() is some(last) and others.find(last) is some(at) {
+    same_dates_same_sum(some_dates[..some_dates.size - 1], others.without(at))
+  }
+}
+
+proof fn sum_of_landings(pattern: Pattern, count: Int) {
+  require 0 <= count <= pattern.heights.size
+
+  spec days = range_list(1, count + 1)
+  claim days.map(date => landing(pattern, date)).sum()
+    == days.sum() + pattern.heights[..count].sum(height => Int(height))
+
+  if count > 0 { sum_of_landings(pattern, count - 1) }
+}
+
+proof fn sum_of_moved(dates: [Int], by_days: Int) {
+  claim dates.map(date => date + by_days).sum() == dates.sum() + dates.size * by_days
+
+  if dates.size > 0 { sum_of_moved(dates[..dates.size - 1], by_days) }
+}
