@@ -74,7 +74,6 @@ fn aim_throws(heights: List<Height>, free: [Int]) -> List<Pattern> {
   proof takes_next_throw(heights, free)
   var found = List<Pattern>()
   for at, date in free {
-    invariant every pattern in found { pattern.heights.size <= heights.size + free.size }
     invariant every pattern: Pattern {
       if finishes(pattern, heights, free) and free[..at].has(landing(pattern, today)) {
         found.has(pattern)
@@ -102,7 +101,6 @@ pub proof fn winners_are_balanced(run: Run) {
   fills_needed_dates(run)
   same_dates_same_sum(landings + taken, first_days + moved)
   sum_of_landings(run.pattern, heights.size)
-  sum_of_moved(taken, heights.size)
 }
 
 spec fn is_sought(run: Run, arrivals: [Arrival], length: Int) -> Bool {

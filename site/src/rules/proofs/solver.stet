@@ -54,7 +54,6 @@ proof fn catch_has_source(run: Run, date: Int) {
     landing(run.pattern, source(run, date)) == date
   }
 
-  one_is_caught(run, date)
   was_thrown(run, caught(run, date), date)
 }
 
@@ -62,8 +61,6 @@ proof fn throw_is_caught(run: Run, date: Int) {
   require run.is_won(), 1 <= date, landing(run.pattern, date) <= 28
   claim source(run, landing(run.pattern, date)) == date
 
-  one_is_caught(run, date)
-  prove run.days[date].sky[caught(run, date)].lands == landing(run.pattern, date)
   stays_up(run, caught(run, date), date + 1, landing(run.pattern, date))
   one_is_caught(run, landing(run.pattern, date))
 }
@@ -78,7 +75,6 @@ proof fn arrival_is_caught(run: Run, thing: Int) {
   claim caught(run, date) == thing and source(run, date) < 1
 
   stays_up(run, thing, 1, date)
-  one_is_caught(run, date)
 }
 
 // Next, that the first pass through a winning list lands on the free dates, once on each.
@@ -97,7 +93,6 @@ proof fn landing_is_free(run: Run, date: Int) {
   claim is_free(run.puzzle.arrivals, length, landing(run.pattern, date))
 
   spec lands = landing(run.pattern, date)
-  repeats(run.pattern, date)
   throw_is_caught(run, date)
   prove every i, arrival in run.puzzle.arrivals { arrival.date != lands } by {
     if arrival.date <= 28 { arrival_is_caught(run, i) }
@@ -128,7 +123,6 @@ proof fn free_date_is_landed_on(run: Run, date: Int) {
   // If a later pass had thrown it, the pass before would collide with an arrival.
   spec thrown = source(run, date)
   if thrown > length {
-    repeats(run.pattern, thrown - length)
     throw_is_caught(run, thrown - length)
     prove every i, arrival in run.puzzle.arrivals { arrival.date != date - length } by {
       arrival_is_caught(run, i)
@@ -155,7 +149,6 @@ proof fn winner_fills_free_dates(run: Run, free: [Int]) {
 
   arrivals_differ(run)
   prove every date in 1..=length { source(run, landing(run.pattern, date)) == date } by {
-    repeats(run.pattern, date)
     throw_is_caught(run, date)
   }
 
@@ -222,10 +215,7 @@ proof fn arrival_is_needed(run: Run, thing: Int) {
   if date > length {
     catch_has_source(run, date - length)
     spec earlier = source(run, date - length)
-    if earlier >= 1 {
-      repeats(run.pattern, earlier)
-      throw_is_caught(run, earlier + length)
-    }
+    if earlier >= 1 { throw_is_caught(run, earlier + length) }
   }
 }
 
@@ -244,7 +234,6 @@ proof fn fills_needed_dates(run: Run) {
     source(run, landing(run.pattern, date)) == date
       and is_free(run.puzzle.arrivals, length, landing(run.pattern, date))
   } by {
-    repeats(run.pattern, date)
     throw_is_caught(run, date)
     landing_is_free(run, date)
   }
@@ -256,13 +245,11 @@ proof fn fills_needed_dates(run: Run) {
   }
 
   prove every date in 1..=length { needed[date - 1] == date }
-  prove every i, arrival in run.puzzle.arrivals { needed[length + i] == arrival.date + length }
   prove every date in filled {
     1 <= date <= length or is_arrival(run.puzzle.arrivals, date - length)
   }
 
   prove every date in 1..=length { needed.has(date) }
-  prove every arrival in run.puzzle.arrivals { needed.has(arrival.date + length) }
 }
 
 proof fn same_dates_same_sum(some_dates: [Int], others: [Int]) {
@@ -283,10 +270,4 @@ proof fn sum_of_landings(pattern: Pattern, count: Int) {
     == days.sum() + pattern.heights[..count].sum(height => Int(height))
 
   if count > 0 { sum_of_landings(pattern, count - 1) }
-}
-
-proof fn sum_of_moved(dates: [Int], by_days: Int) {
-  claim dates.map(date => date + by_days).sum() == dates.sum() + dates.size * by_days
-
-  if dates.size > 0 { sum_of_moved(dates[..dates.size - 1], by_days) }
 }
