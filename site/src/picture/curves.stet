@@ -1,5 +1,6 @@
 // The shape of a throw.
 import ../rules/pattern { highest_throw }
+import ../rules/run { Flight }
 import ./layout { Layout, x_at }
 
 pub data Point { x: F64, y: F64 }
@@ -9,8 +10,17 @@ pub data Curve { from: F64, to: F64, apex: F64 }
 
 // A real throw's height goes with the square of its time, which would leave a 1 too flat to see.
 pub fn curve(layout: Layout, from: Int, to: Int) -> Curve {
+  claim result.from == F64(from) and result.to == F64(to)
+
   share = min(F64(to - from) / F64(highest_throw), 1.0)
   Curve { from: F64(from), to: F64(to), apex: layout.sky * share.pow(0.68) }
+}
+
+pub fn arc_of(flight: Flight, layout: Layout) -> Curve {
+  // However long a throw is, its arc ends on the day that it lands.
+  claim result.from == F64(flight.thrown) and result.to == F64(flight.lands)
+
+  curve(layout, flight.thrown, flight.lands)
 }
 
 pub fn Curve.point_at(self, time: F64) -> Point {

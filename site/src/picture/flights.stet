@@ -2,7 +2,7 @@
 import ../game { game }
 import ../rules/replay { hand_on, landed_by, sky_at }
 import ../rules/run { Flight }
-import ./curves { Curve, curve, spread_out }
+import ./curves { arc_of, spread_out }
 import ./layout { Row, x_of }
 import ./things { Drawing, color }
 
@@ -15,11 +15,11 @@ pub view Trails(game: game, row: Row) {
       class="trail"
       data-thing={flight.thing.name}
       stroke={color(flight.thing)}
-      d={arc_of(flight, row).path()}
+      d={arc_of(flight, row.layout).path()}
     />
   }
   for flight in @aloft if row.crosses(flight.thrown, flight.lands) key flight.thing {
-    arc = arc_of(flight, row)
+    arc = arc_of(flight, row.layout)
     <g class="aloft" data-thing={flight.thing.name} stroke={color(flight.thing)}>
       <path class="behind" d={arc.path_between(arc.from, game.time)}/>
       // This is drawn back from the landing, so that its dots hold still.
@@ -28,12 +28,12 @@ pub view Trails(game: game, row: Row) {
   }
 }
 
-fn arc_of(flight: Flight, row: Row) -> Curve { curve(row.layout, flight.thrown, flight.lands) }
-
 pub view Flights(game: game, row: Row) {
   live sky = sky_at(game.run, game.time)
-  live points =
-    spread_out(@sky.map(flight => arc_of(flight, row).point_at(game.time)), row.layout.thing_size)
+  live points = spread_out(
+    @sky.map(flight => arc_of(flight, row.layout).point_at(game.time)),
+    row.layout.thing_size,
+  )
 
   if hand_on(game.run, game.today, game.today) == :double_catch { <Crash date={game.today}/> }
   for i, flight in @sky key flight.thing {

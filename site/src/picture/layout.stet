@@ -2,6 +2,7 @@
 //
 // The month is one long strip, with a column for each date. Column 0 is the eve of the month, where
 // the juggler waits. Catches are made at y = 0, so the sky is negative and the calendar positive.
+import ../rules/calendar { Date }
 
 pub const day_width = 40.0
 pub const ground = 78.0
@@ -9,7 +10,7 @@ pub const page_height = 62.0
 pub const bottom = 200.0
 
 // `sky` is the height of the highest throw, and `thing_size` the width of a thing in the air.
-pub data Layout { columns: Int, sky: F64, thing_size: F64 }
+pub data Layout { columns: Int, sky: F64, thing_size: F64 } where 1 <= columns <= 33
 
 pub const panorama = Layout { columns: 33, sky: 250.0, thing_size: 34.0 }
 
@@ -23,7 +24,13 @@ pub fn layout_for(width: Int, height: Int) -> Layout {
 // The part of the strip that one picture shows.
 pub data Row { key first: Int, layout: Layout }
 
-pub fn Layout.rows(self, last_date: Int) -> List<Row> {
+pub fn Layout.rows(self, last_date: Date) -> List<Row> {
+  // Each date, and the eve of the month, is in just one row.
+  claim every date in 0..=last_date {
+    date / @columns < result.size
+      and every i, row in result { row.has(date) == (i == date / @columns) }
+  }
+
   List.filled_by(last_date / @columns + 1, i => Row { first: i * @columns, layout: self })
 }
 
@@ -32,7 +39,14 @@ pub fn Row.last(self) -> Int { @first + @layout.columns - 1 }
 pub fn Row.has(self, date: Int) -> Bool { @first <= date <= @last() }
 
 // Whether any of an arc between these dates is in the row.
-pub fn Row.crosses(self, from: Int, to: Int) -> Bool { from <= @last() and to >= @first }
+pub fn Row.crosses(self, from: Int, to: Int) -> Bool {
+  claim if from <= to {
+    result == any date in from..=to { @has(date) }
+  }
+
+  prove if from <= @last() and to >= @first { @has(max(from, @first)) }
+  from <= @last() and to >= @first
+}
 
 // The date at some fraction of the row's width and height. A drag may go on into another row.
 pub fn Row.date_at(self, across: F64, down: F64) -> Int {
