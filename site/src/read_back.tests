@@ -1,0 +1,245 @@
+// Reads the whole picture back against the model, in any month, in any window and at any moment.
+import test_tabs { BrowserTab, becomes_true, css, open_blank_tab }
+import ./challenge { Challenge }
+import ./helpers { Silence, hands, spans, today }
+import ./model { Model, Throw }
+import ./rules/calendar { Month }
+import ./rules/lucky_dip { Difficulty, Ticket }
+import ./rules/pattern { Pattern }
+import ./rules/solver
+import ./speaker { Speaker }
+
+with test_tabs, Speaker = Silence {}
+
+table Screen | width: Int | columns: Int {
+  desktop    | 1280       | 33
+  tablet     | 800        | 17
+  phone      | 360        | 11
+}
+
+type Source = of_year(Month) | lucky(Difficulty, Ticket)
+
+fn Source.challenge(self) -> Challenge {
+  match self {
+    :of_year(month) => challenge.of_month(month)
+    :lucky(difficulty, ticket) => challenge.of_ticket(difficulty, ticket)
+  }
+}
+
+fn Source.address(self) -> Text {
+  match self {
+    :of_year(month) => "/?month={month.name}"
+    :lucky(difficulty, ticket) => "/?dip={difficulty.name}&ticket={ticket}"
+  }
+}
+
+// An open page, and what it should be showing.
+data Sitting { tab: BrowserTab, screen: Screen, model: Model }
+
+fn sit_down(source: Source, list: [Int], screen: Screen) -> Sitting {
+  given = source.challenge()
+  tab = open_blank_tab()
+  tab.resize(screen.width, 800)
+  heights = list.map(height => "{height}").join(",")
+  tab.store(:local, "drafts", `{"patterns":{"` + given.id + `":{"heights":[` + heights + "]}}}")
+  tab.visit(source.address())
+
+  // Each frame is then three quarters of a day.
+  tab.set_frame_rate(4)
+  Sitting { tab, screen, model: model.work_out(given.puzzle, list) }
+}
+
+fn Sitting.check_on(self, date: Int) {
+  @tab.type("Day of the month", "{date}")
+  @check(F64(min(date, @model.hands.size)))
+}
+
+// Lets the month play on from a date for some frames, and pauses it.
+fn Sitting.check_after(self, date: Int, frames: Int) {
+  end = F64(@model.hands.size)
+  time = min(F64(date) + 0.75 * F64(frames), end)
+  juggler = css(".juggler[transform^='translate({(40.0 * time + 20.0).to_fixed(1)} ']")
+  @tab.type("Day of the month", "{date}")
+  @tab.click(css("#play"))
+  expect becomes_true(250ms * (frames + 2), () => @tab.count(juggler) > 0)
+  if time < end { @tab.click("Pause") }
+  @check(time)
+}
+
+fn Sitting.check(self, time: F64) {
+  date = time.to_int() else panic("a time is finite")
+  @check_calendar(date)
+
+  row_count = (@model.puzzle.month.last_date + 1).ceil_div(@screen.columns)
+  expect @tab.count(css(".strip")) == row_count
+  for number in 0..row_count {
+    first = number * @screen.columns
+    row = Strip { id: "#row-{first}", first, last: first + @screen.columns - 1 }
+    view_box = numbers(@tab, "{row.id} > svg", "viewBox")
+    expect (view_box[0], view_box[2]) == (F64(40 * first), F64(40 * @screen.columns))
+    @check_arcs(row, date, time)
+    @check_things(row, date, time)
+  }
+}
+
+fn Sitting.check_calendar(self, date: Int) {
+  expect today(@tab) == date and hands(@tab) == @model.hands[..date]
+  expect @tab.texts(css(".disc"))
+    == List.filled_by(@model.puzzle.month.last_date, i => "{@model.height_on(i + 1)}")
+
+  statuses = @model.statuses(date)
+  for i, appointment in @model.puzzle.appointments {
+    tag = ".tag[data-date='{appointment.date}']"
+    expect @tab.attribute(css(tag), "data-status") == statuses[i]
+    expect @tab.attribute(css("{tag} .drawing"), "data-thing") == appointment.thing.name
+    expect @tab.attribute(css(".diary li:nth-child({i + 1})"), "data-status") == statuses[i]
+  }
+
+  is_over = date == @model.hands.size
+  expect @tab.count(css(".verdict.won")) == Int(is_over and @model.is_won())
+  expect @tab.count(css(".verdict.lost")) == Int(is_over and not @model.is_won())
+}
+
+// One row of the calendar.
+data Strip { id: Text, first: Int, last: Int }
+
+fn Strip.shows(self, from: Int, to: Int) -> Bool { max(from, @first) <= min(to, @last) }
+
+// Each arc has to be in every row that it passes through, and in no other.
+fn Sitting.check_arcs(self, row: Strip, date: Int, time: F64) {
+  var planned = List<(F64, F64)>()
+  for from in date + 1..=@model.puzzle.month.last_date {
+    to = from + @model.height_on(from)
+    if row.shows(from, to) { planned.push((F64(from), F64(to))) }
+  }
+
+  expect spans(@tab, "{row.id} .planned") == planned
+
+  here = @model.throws.filter(throw => row.shows(throw.from, throw.to))
+  for arrival in @model.puzzle.arrivals {
+    thing = "[data-thing={arrival.thing.name}]"
+    own = here.filter(throw => throw.thing == arrival.thing.name)
+    landed = own.filter(throw => throw.to <= date)
+    expect spans(@tab, "{row.id} .trail{thing}")
+      == landed.map(throw => (F64(throw.from), F64(throw.to)))
+
+    aloft = own.filter(throw => F64(throw.from) < time < F64(throw.to))
+    expect spans(@tab, "{row.id} .aloft{thing} .behind")
+      == aloft.map(throw => (F64(throw.from), time))
+    expect spans(@tab, "{row.id} .aloft{thing} .ahead") == aloft.map(throw => (F64(throw.to), time))
+  }
+}
+
+// Every thing is above the juggler, and either in hand or at the tip of its own arc.
+fn Sitting.check_things(self, row: Strip, date: Int, time: F64) {
+  // The juggler is in two rows at once on the way from one to the next.
+  if not row.shows(date, date + 1) {
+    expect @tab.count(css("{row.id} :is(.juggler, .flying, .crash)")) == 0
+    return
+  }
+
+  x = 40.0 * time + 20.0
+  things = @model.puzzle.arrivals.map(arrival => arrival.thing.name)
+  expect numbers(@tab, "{row.id} .juggler", "transform")[0] == x
+  expect @tab.count(css("{row.id} .flying")) == things.size
+  expect @tab.count(css("{row.id} .crash")) == Int(@model.hands[..date].has("crash"))
+  for thing in things {
+    place = numbers(@tab, "{row.id} .flying[data-thing={thing}]", "transform")
+    is_caught = @model.throws.any(throw => throw.thing == thing and F64(throw.to) == time)
+    tip = if is_caught {
+      0.0
+    } else {
+      numbers(@tab, "{row.id} .aloft[data-thing={thing}] .behind", "d")[5]
+    }
+
+    expect place[1] == tip and (is_caught or tip < 0.0)
+
+    // It steps aside by up to half its width for each other thing.
+    expect (place[0] - x).abs() <= 17.0 * F64(things.size - 1)
+  }
+}
+
+// The numbers in an attribute such as "translate(60 0) rotate(90)".
+fn numbers(tab: BrowserTab, selector: Str, name: Str) -> List<F64> {
+  text = tab.attribute(css(selector), name) else panic("{selector} has no {name}")
+  text.replace("(", " ").replace(")", " ").words().list().filter_map(word => word.to_float())
+}
+
+test "a 14 is drawn across two weeks, through every row on its way" {
+  set_time_limit(120s)
+  sitting = sit_down(:of_year(:january), [14], each(Screen.all))
+  sitting.check_on(0)
+  sitting.check_after(15, 1)
+  sitting.check_on(31)
+}
+
+test "a throw of each height is drawn landing that many days later" {
+  set_time_limit(120s)
+  height = each(1..=14)
+
+  // The ball takes this throw on the 1st, and the others stay up until it has come down.
+  sitting = sit_down(:of_year(:january), [height, 14, 14], Screen.all[height % 3])
+  sitting.check_after(1, 1)
+  sitting.check_on(15)
+}
+
+test "each month's solution is drawn as it plays, up to the win" {
+  set_time_limit(120s)
+  month = each(Month.all)
+  list = solution(:of_year(month))
+  sitting = sit_down(:of_year(month), list, Screen.all[Int(month) % 3])
+  expect sitting.model.is_won()
+  sitting.check_after(2 * Int(month), 2)
+  sitting.check_on(month.last_date)
+}
+
+test "the juggler and the things cross from one row to the next" {
+  set_time_limit(120s)
+  screen = each(Screen.tablet, Screen.phone)
+  sitting = sit_down(:of_year(:december), [9, 7, 5, 3, 1], screen)
+  sitting.check_on(screen.columns - 2)
+  sitting.check_after(screen.columns - 1, 1)
+  sitting.check_on(screen.columns)
+}
+
+test "a double catch isn't shown until both things are down, and nothing moves after it" {
+  set_time_limit(120s)
+  sitting = sit_down(:of_year(:january), [10, 9], :phone)
+  expect sitting.model.hands.size == 11
+  sitting.check_after(10, 1)
+  sitting.check_after(10, 2)
+  sitting.check_on(31)
+}
+
+fn solution(source: Source) -> List<Int> {
+  found = solver.shortest_solution(source.challenge().puzzle) else panic("there's no solution")
+  found.heights.map(height => Int(height))
+}
+
+// Most lists crash within days, so some are chosen from those that keep everything up.
+type Plan = anything(Pattern) | steady(u16) | winning
+
+fn Plan.list(self, source: Source) -> List<Int> {
+  match self {
+    :anything(pattern) => pattern.heights.map(height => Int(height))
+    :steady(pick) => {
+      patterns = solver.steady_patterns(source.challenge().puzzle.arrivals, 7 - Int(pick) % 3)
+      patterns[Int(pick) % patterns.size].heights.map(height => Int(height))
+    }
+    :winning => solution(source)
+  }
+}
+
+type Frames = Int where 1 <= it <= 4
+
+test "any month, list, window and moment is drawn as the rules say" (
+  source: Source,
+  plan: Plan,
+  screen: Screen,
+  pick: u8,
+  frames: Frames,
+) {
+  set_time_limit(300s)
+  sitting = sit_down(source, plan.list(source), screen)
+  sitting.check_after(Int(pick) % sitting.model.hands.size, frames)
+}
