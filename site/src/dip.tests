@@ -1,5 +1,5 @@
 import test_tabs { css, open_tab }
-import ./helpers { Silence, try_list, verdict }
+import ./helpers { Silence, heights, try_list, verdict, write }
 import ./speaker { Speaker }
 
 with test_tabs, Speaker = Silence {}
@@ -23,6 +23,20 @@ test "winning a lucky January earns nothing for the real one, and offers another
   tab.click("Draw another")
   expect tab.count(css(".flying")) == 4 and tab.is_visible("Start the month")
   expect not tab.address().ends_with("=2027")
+}
+
+test "each ticket keeps its own list" {
+  tab = open_tab("/?dip=tricky&ticket=2027")
+  write(tab, [5, 3])
+  for (query, first_throw) in [
+    ("dip=tricky&ticket=2028", 4), ("dip=gentle&ticket=2027", 3), ("month=january", 3),
+  ] {
+    tab.visit("/?{query}")
+    expect heights(tab) == [first_throw]
+  }
+
+  tab.visit("/?dip=tricky&ticket=2027")
+  expect heights(tab) == [5, 3]
 }
 
 test "a ticket that doesn't exist opens the ordinary calendar" {

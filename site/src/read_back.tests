@@ -1,7 +1,8 @@
 // Reads the whole picture back against the model, in any month, in any window and at any moment.
 import test_tabs { BrowserTab, becomes_true, css, open_blank_tab }
+import time as real_time
 import ./challenge { Challenge }
-import ./helpers { Silence, hands, spans, today }
+import ./helpers { Silence, hands, spans, today, verdict }
 import ./model { Model, Throw }
 import ./rules/calendar { Month }
 import ./rules/lucky_dip { Difficulty, Ticket }
@@ -58,7 +59,7 @@ fn Sitting.check_on(self, date: Int) {
 fn Sitting.check_after(self, date: Int, frames: Int) {
   end = F64(@model.hands.size)
   time = min(F64(date) + 0.75 * F64(frames), end)
-  juggler = css(".juggler[transform^='translate({(40.0 * time + 20.0).to_fixed(1)} ']")
+  juggler = css(".juggler[transform^='translate({middle_of(time).to_fixed(1)} ']")
   @tab.type("Day of the month", "{date}")
   @tab.click(css("#play"))
   expect becomes_true(250ms * (frames + 2), () => @tab.count(juggler) > 0)
@@ -90,6 +91,7 @@ fn Sitting.check_calendar(self, date: Int) {
   statuses = @model.statuses(date)
   for i, appointment in @model.puzzle.appointments {
     tag = ".tag[data-date='{appointment.date}']"
+    expect numbers(@tab, tag, "transform")[0] == middle_of(F64(appointment.date))
     expect @tab.attribute(css(tag), "data-status") == statuses[i]
     expect @tab.attribute(css("{tag} .drawing"), "data-thing") == appointment.thing.name
     expect @tab.attribute(css(".diary li:nth-child({i + 1})"), "data-status") == statuses[i]
@@ -138,11 +140,16 @@ fn Sitting.check_things(self, row: Strip, date: Int, time: F64) {
     return
   }
 
-  x = 40.0 * time + 20.0
+  x = middle_of(time)
   things = @model.puzzle.arrivals.map(arrival => arrival.thing.name)
   expect numbers(@tab, "{row.id} .juggler", "transform")[0] == x
   expect @tab.count(css("{row.id} .flying")) == things.size
-  expect @tab.count(css("{row.id} .crash")) == Int(@model.hands[..date].has("crash"))
+  has_crashed = @model.hands[..date].has("crash")
+  expect @tab.count(css("{row.id} .crash")) == Int(has_crashed)
+  if has_crashed {
+    expect numbers(@tab, "{row.id} g:has(> .crash)", "transform")[0] == x
+  }
+
   for thing in things {
     place = numbers(@tab, "{row.id} .flying[data-thing={thing}]", "transform")
     is_caught = @model.throws.any(throw => throw.thing == thing and F64(throw.to) == time)
@@ -158,6 +165,9 @@ fn Sitting.check_things(self, row: Strip, date: Int, time: F64) {
     expect (place[0] - x).abs() <= 17.0 * F64(things.size - 1)
   }
 }
+
+// Each day is 40 wide, beginning with the eve of the month.
+fn middle_of(day: F64) -> F64 { 40.0 * day + 20.0 }
 
 // The numbers in an attribute such as "translate(60 0) rotate(90)".
 fn numbers(tab: BrowserTab, selector: Str, name: Str) -> List<F64> {
@@ -189,8 +199,38 @@ test "each month's solution is drawn as it plays, up to the win" {
   list = solution(:of_year(month))
   sitting = sit_down(:of_year(month), list, Screen.all[Int(month) % 3])
   expect sitting.model.is_won()
+  expect verdict(sitting.tab)[1].ends_with("It can be done with {list.size} numbers.")
   sitting.check_after(2 * Int(month), 2)
   sitting.check_on(month.last_date)
+  expect verdict(sitting.tab)[0] == "A perfect month!"
+  expect sitting.tab.is_visible("{month.title}, won with the shortest list")
+}
+
+test "each date's page and disc are in the column where its arcs meet" {
+  set_time_limit(120s)
+  tab = sit_down(:of_year(:december), [5], each(Screen.all)).tab
+  for date in 1..=31 {
+    expect tab.texts(css(".page[data-date='{date}'] .date")) == ["{date}"]
+    for part in [".page", ".disc"] {
+      expect numbers(tab, "{part}[data-date='{date}']", "transform")[0] == middle_of(F64(date))
+    }
+  }
+}
+
+fn real_weekday(month: Month, date: Int) -> Str {
+  real = real_time.Date.of(2027, Int(month) + 1, date) else panic("there's no such date")
+  ["Mon", "Tue", "Wed", "Thu", "Fri", "Sat", "Sun"][real.weekday() - 1]
+}
+
+test "the calendar and the diary give each date its real weekday" {
+  set_time_limit(120s)
+  month = each(Month.all)
+  sitting = sit_down(:of_year(month), [3], :desktop)
+  expect sitting.tab.texts(css(".page .weekday"))
+    == List.filled_by(month.last_date, i => Text(real_weekday(month, i + 1)))
+  expect sitting.tab.texts(css(".diary .when")) == sitting.model.puzzle.appointments.map(
+    appointment => "{real_weekday(month, appointment.date)} {appointment.date}"
+  )
 }
 
 test "the juggler and the things cross from one row to the next" {

@@ -13,6 +13,16 @@ test "each catch sounds its thing's note, and a kept appointment adds a chime"
   expect pitches() == [523.25, 392.0, 659.25, 392.0, 523.25, 1569.75]
 }
 
+test "a missed appointment gets no chime, and a lost month no fanfare"
+    with test_tabs, Speaker = Silence {} {
+  tab = open_tab("/")
+
+  // A plain 3 has the melon in hand on the 5th, and the ball on the 31st.
+  tab.type("Day of the month", "5")
+  tab.click("Skip to the end")
+  expect pitches() == [392.0, 523.25]
+}
+
 test "muting silences everything, and is remembered" with test_tabs, Speaker = Silence {} {
   tab = open_tab("/")
   tab.click("Mute")

@@ -1,5 +1,5 @@
 import test_tabs { BrowserTab, css, open_blank_tab, open_tab }
-import ../helpers { Silence, heights, today, try_list, write }
+import ../helpers { Silence, heights, spans, today, try_list, write }
 import ../speaker { Speaker }
 
 with test_tabs, Speaker = Silence {}
@@ -23,6 +23,22 @@ test "dragging from one day to another sets the throw that the first day uses" {
   begin_drag(tab, 1, 30)
   tab.pointer_up()
   expect heights(tab) == [14, 6]
+}
+
+test "a drag shows where the throw would land, in every row on its way, and stops at 14 days" {
+  set_time_limit(120s)
+  tab = open_tab("/")
+  tab.resize(500, 1600)
+  begin_drag(tab, 9, 30)
+  expect tab.texts(css("#row-11 .aim text")) == ["14"]
+  for row in ["#row-0", "#row-11", "#row-22"] {
+    expect spans(tab, "{row} .aim path") == [(9.0, 23.0)]
+  }
+
+  // The 23rd's page is 37 wide, around x = 940.
+  expect tab.attribute(css("#row-22 .aim rect"), "x") == "921.5"
+  tab.pointer_up()
+  expect heights(tab) == [14]
 }
 
 test "a click, a drag backward and a drag that's escaped all leave the run as it was" {
