@@ -35,25 +35,46 @@ The brief left the rest open, and this page decides it as follows.
 
 ## What's proved
 
-These hold for every puzzle and every list. The claims are in site/src/rules.
+These hold for every puzzle and every list.
 
 - All four rules hold of the run that's worked out, and only a double catch ends one early.
 - A run counts as won just when one thing lands on every day and every appointment is kept.
-- At any moment of a replay, the list of things that's handed to the drawing has each of the month's
-  things once. An appointment is ticked just when its day has come and it was kept.
-- A month has a medal just when the list that's saved for it wins. Of a saved win and a new one,
-  the list that's chosen to keep is never the longer.
+- At any moment of a replay, even between two days, the drawing is handed each of the month's things
+  once, on the flight that it's making then. It's also handed just the flights that have landed, and
+  what was in hand on each day so far.
+- A flight's curve runs from the day of its throw to the day of its landing, however long it is.
+  When the calendar wraps, each date is in just one row.
+- An appointment is marked kept just when its day has come and its thing was in hand, and missed
+  just when its day has come and it wasn't. It's only cut off once the run has ended before it.
+- Changing, adding or removing a throw leaves the others as they were.
+- A month has a medal just when the list that's saved for it wins. After a win, the list that's
+  chosen to keep is a winning one, and earns the better of the old medal and the new.
+- The closing words are "Bravo!" or "A perfect month!" just when the run was won.
 - The list behind the hints wins. That's because the search plays each list before it offers it.
+
+These need every thing to have arrived by the 21st, which is proved of the twelve months and of
+every lucky dip. With a later arrival, the search can miss a list.
+
+- If any list wins then the search finds one, and no shorter list wins.
+- A win gets the star just when no shorter list would have won.
+- A list can only win if its average is the number of things.
+
+The proofs stop at the functions that work these answers out, which are in site/src/rules,
+wording.stet, picture/curves.stet and picture/layout.stet. They don't cover what the page passes to
+those functions or draws from their answers, nor a call that panics or never ends.
 
 ## What's only tested
 
-- All that the page draws and says, and its controls, saving and choice of notes. Page tests read
-  back the calendar, the arcs, the diary and the verdict, and compare them with answers that were
-  worked out by hand or by a separate model.
-- That the search misses no list, which is what "shortest" and the stars rest on. It's compared with
-  trying every list of up to four throws, and with a counting formula for some longer ones.
-- That each of the twelve months, and 600 sampled lucky dips, has just one shortest solution.
-- That a list can only win if its average is the number of things.
+- All that the page draws, including turning days into coordinates and putting each arc in its rows.
+  read_back.tests compares the arcs, the things, the calendar and the diary with a separate model.
+  It tries every month, every height and each width of calendar, and a sample of lucky dips, lists
+  and moments, on and between days.
+- The page's other words, and its controls, saving and choice of notes. Page tests compare them with
+  answers that were worked out by hand.
+- That each of the twelve months, and 600 sampled lucky dips, can be won and has just one shortest
+  solution. That making up a dip comes to an end is only tested too. All 300,000 dips passed that
+  test once, in a run by hand.
+- That the weekdays are those of 2027.
 
 How it looks was checked by eye. Nobody has listened to the sound, or tried a screen reader.
 
@@ -62,6 +83,7 @@ How it looks was checked by eye. Nobody has listened to the sound, or tried a sc
 | In site/src | What it has |
 |-|-|
 | rules/ | The rules (begin with run.stet), the solver and the puzzles, with no vars or views |
+| rules/proofs/ | Why the solver misses no list |
 | game.stet | The state of one go at one puzzle |
 | picture/ | The SVG: the calendar, the arcs, the things and the juggler |
 | desk/ | The list's editor, the controls, the verdict and the diary |
