@@ -33,6 +33,12 @@ pub fn spans(tab: BrowserTab, selector: Str) -> List<(F64, F64)> {
   })
 }
 
+// The numbers in an attribute such as "translate(60 0) rotate(90)".
+pub fn numbers(tab: BrowserTab, selector: Str, name: Str) -> List<F64> {
+  text = tab.attribute(css(selector), name) else panic("{selector} has no {name}")
+  text.replace("(", " ").replace(")", " ").words().list().filter_map(word => word.to_float())
+}
+
 // What each calendar page shows in hand, up to today.
 pub fn hands(tab: BrowserTab) -> List<Text> {
   List.filled_by(today(tab), i => {

@@ -2,7 +2,7 @@
 import test_tabs { BrowserTab, becomes_true, css, open_blank_tab }
 import time as real_time
 import ./challenge { Challenge }
-import ./helpers { Silence, hands, spans, today, verdict }
+import ./helpers { Silence, hands, numbers, spans, today, verdict }
 import ./model { Model, Throw }
 import ./rules/calendar { Month }
 import ./rules/lucky_dip { Difficulty, Ticket }
@@ -168,12 +168,6 @@ fn Sitting.check_things(self, row: Strip, date: Int, time: F64) {
 
 // Each day is 40 wide, beginning with the eve of the month.
 fn middle_of(day: F64) -> F64 { 40.0 * day + 20.0 }
-
-// The numbers in an attribute such as "translate(60 0) rotate(90)".
-fn numbers(tab: BrowserTab, selector: Str, name: Str) -> List<F64> {
-  text = tab.attribute(css(selector), name) else panic("{selector} has no {name}")
-  text.replace("(", " ").replace(")", " ").words().list().filter_map(word => word.to_float())
-}
 
 test "a 14 is drawn across two weeks, through every row on its way" {
   set_time_limit(120s)

@@ -1,5 +1,5 @@
 import test_tabs { BrowserTab, css, open_tab }
-import ../helpers { Silence, spans, write }
+import ../helpers { Silence, numbers, spans, try_list, write }
 import ../speaker { Speaker }
 
 with test_tabs, Speaker = Silence {}
@@ -28,4 +28,16 @@ test "a thing's trails, and the discs that it was thrown from, are in its own co
   expect tab.attribute(css(".disc[data-date='2']"), "color") == "#8fdc6a"
   expect spans(tab, ".aloft[data-thing=ball] .behind") == [(1.0, 3.0)]
   expect spans(tab, ".aloft[data-thing=ball] .ahead") == [(5.0, 3.0)]
+}
+
+test "on a phone, five things that come down on a row's first day are all in the picture" {
+  set_time_limit(120s)
+  tab = open_tab("/?month=december")
+  tab.resize(360, 740)
+  try_list(tab, [10, 9, 8, 7, 6])
+
+  // The 11th begins the second row, which runs from x = 440. A thing is 25 wide.
+  for thing in ["trumpet", "piano", "cat", "boot", "cake"] {
+    expect numbers(tab, "#row-11 .flying[data-thing={thing}]", "transform")[0] >= 452.5
+  }
 }
