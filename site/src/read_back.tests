@@ -12,10 +12,10 @@ import ./speaker { Speaker }
 
 with test_tabs, Speaker = Silence {}
 
-table Screen | width: Int | columns: Int {
-  desktop    | 1280       | 33
-  tablet     | 800        | 17
-  phone      | 360        | 11
+table Screen | width: Int | columns: Int | thing_size: F64 {
+  desktop    | 1280       | 33           | 34.0
+  tablet     | 800        | 17           | 25.0
+  phone      | 360        | 11           | 25.0
 }
 
 type Source = of_year(Month) | lucky(Difficulty, Ticket)
@@ -73,6 +73,7 @@ fn Sitting.check(self, time: F64) {
 
   row_count = (@model.puzzle.month.last_date + 1).ceil_div(@screen.columns)
   expect @tab.count(css(".strip")) == row_count
+  var in_sight = List<Text>()
   for number in 0..row_count {
     first = number * @screen.columns
     row = Strip { id: "#row-{first}", first, last: first + @screen.columns - 1 }
@@ -80,7 +81,24 @@ fn Sitting.check(self, time: F64) {
     expect (view_box[0], view_box[2]) == (F64(40 * first), F64(40 * @screen.columns))
     @check_arcs(row, date, time)
     @check_things(row, date, time)
+    in_sight.append(@things_inside(row.id, view_box))
   }
+
+  // Nothing appears or vanishes.
+  expect in_sight.sorted()
+    == @model.puzzle.arrivals.map(arrival => Text(arrival.thing.name)).sorted()
+}
+
+// The things that are wholly within a row's edges, beyond which the picture is cut off.
+fn Sitting.things_inside(self, row: Str, view_box: [F64]) -> List<Text> {
+  half = @screen.thing_size / 2.0
+  @model.puzzle.arrivals.map(arrival => Text(arrival.thing.name)).filter(thing => {
+    flying = "{row} .flying[data-thing={thing}]"
+    if @tab.count(css(flying)) == 0 { return false }
+
+    place = numbers(@tab, flying, "transform")
+    half <= place[0] - view_box[0] <= view_box[2] - half and half <= place[1] - view_box[1]
+  })
 }
 
 fn Sitting.check_calendar(self, date: Int) {
@@ -234,6 +252,23 @@ test "the juggler and the things cross from one row to the next" {
   sitting.check_on(screen.columns - 2)
   sitting.check_after(screen.columns - 1, 1)
   sitting.check_on(screen.columns)
+}
+
+test "things that crowd together at either end of a row all stay in the picture" {
+  set_time_limit(120s)
+  crowds: List<(Screen, Int, List<Int>)> = [
+    (:phone, 10, [9, 8, 7, 6, 5]),
+    (:phone, 11, [10, 9, 8, 7, 6]),
+    (:tablet, 16, [5, 14, 13, 12, 11, 10]),
+    (:tablet, 17, [5, 5, 14, 13, 12, 11, 10]),
+  ]
+
+  (screen, date, list) = each(crowds)
+  sitting = sit_down(:of_year(:december), list, screen)
+  expect sitting.model.throws.count(throw => throw.to == date) == 5
+  sitting.check_after(date - 1, 1)
+  sitting.check_after(date - 2, 2)
+  sitting.check_on(date)
 }
 
 test "a double catch isn't shown until both things are down, and nothing moves after it" {
