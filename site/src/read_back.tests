@@ -159,8 +159,15 @@ fn Sitting.check_things(self, row: Strip, date: Int, time: F64) {
   }
 
   x = middle_of(time)
-  things = @model.puzzle.arrivals.map(arrival => arrival.thing.name)
   expect numbers(@tab, "{row.id} .juggler", "transform")[0] == x
+
+  (left, right) = (40.0 * F64(row.first), 40.0 * F64(row.last + 1))
+  if not (left <= x < right) {
+    expect @tab.count(css("{row.id} :is(.flying, .crash)")) == 0
+    return
+  }
+
+  things = @model.puzzle.arrivals.map(arrival => arrival.thing.name)
   expect @tab.count(css("{row.id} .flying")) == things.size
   has_crashed = @model.hands[..date].has("crash")
   expect @tab.count(css("{row.id} .crash")) == Int(has_crashed)
@@ -179,8 +186,12 @@ fn Sitting.check_things(self, row: Strip, date: Int, time: F64) {
 
     expect place[1] == tip and (is_caught or tip < 0.0)
 
-    // It steps aside by up to half its width for each other thing.
-    expect (place[0] - x).abs() <= 17.0 * F64(things.size - 1)
+    // It steps aside by up to half its width for each other thing. Near the end of a row, it may
+    // first move in far enough to make room for them all.
+    half = @screen.thing_size / 2.0
+    step = half * F64(things.size - 1)
+    inward = x.clamp(left + step + half, right - step - half)
+    expect min(x, inward) - step <= place[0] <= max(x, inward) + step
   }
 }
 
@@ -283,6 +294,12 @@ test "a double catch isn't shown until both things are down, and nothing moves a
 fn solution(source: Source) -> List<Int> {
   found = solver.shortest_solution(source.challenge().puzzle) else panic("there's no solution")
   found.heights.map(height => Int(height))
+}
+
+test "a winning list's things stay in the picture on their way out of a row" {
+  source = Source.lucky(:gentle, 0)
+  sitting = sit_down(source, solution(source), :phone)
+  sitting.check_after(7, 4)
 }
 
 // Most lists crash within days, so some are chosen from those that keep everything up.

@@ -1,7 +1,7 @@
 // The shape of a throw.
 import ../rules/pattern { highest_throw }
 import ../rules/run { Flight }
-import ./layout { Layout, x_at }
+import ./layout { Layout, Row, x_at }
 
 pub data Point { x: F64, y: F64 }
 
@@ -40,13 +40,18 @@ pub fn Curve.path(self) -> Text { @path_between(@from, @to) }
 pub fn Point.text(self) -> Text { "{@x.to_fixed(1)} {@y.to_fixed(1)}" }
 
 // Everything in the air is straight above the juggler, so things would hide each other wherever
-// their arcs cross. This has them step aside as they pass.
-pub fn spread_out(points: [Point], size: F64) -> List<Point> {
+// their arcs cross. This has them step aside as they pass, without stepping out of the row.
+pub fn spread_out(points: [Point], row: Row) -> List<Point> {
+  size = row.layout.thing_size
   List.filled_by(points.size, i => {
     point = points[i]
-    push = points[..i].sum(other => crowding(point, other, size))
-      - points[i + 1..].sum(other => crowding(point, other, size))
-    Point { ..point, x: point.x + push * size / 2.0 }
+    before = points[..i].sum(other => crowding(point, other, size))
+    after = points[i + 1..].sum(other => crowding(point, other, size))
+
+    // A crowd moves in from the edge as one, so that its things stay apart.
+    half_crowd = (before + 1.0 + after) * size / 2.0
+    middle = point.x.clamp(row.left() + half_crowd, row.right() - half_crowd)
+    Point { ..point, x: middle + (before - after) * size / 2.0 }
   })
 }
 

@@ -30,10 +30,7 @@ pub view Trails(game: game, row: Row) {
 
 pub view Flights(game: game, row: Row) {
   live sky = sky_at(game.run, game.time)
-  live points = spread_out(
-    @sky.map(flight => arc_of(flight, row.layout).point_at(game.time)),
-    row.layout.thing_size,
-  )
+  live points = spread_out(@sky.map(flight => arc_of(flight, row.layout).point_at(game.time)), row)
 
   if hand_on(game.run, game.today, game.today) == :double_catch { <Crash date={game.today}/> }
   for i, flight in @sky key flight.thing {

@@ -36,6 +36,10 @@ pub fn Layout.rows(self, last_date: Date) -> List<Row> {
 
 pub fn Row.last(self) -> Int { @first + @layout.columns - 1 }
 
+pub fn Row.left(self) -> F64 { F64(@first) * day_width }
+
+pub fn Row.right(self) -> F64 { F64(@last() + 1) * day_width }
+
 pub fn Row.has(self, date: Int) -> Bool { @first <= date <= @last() }
 
 // Whether any of an arc between these dates is in the row.
@@ -58,7 +62,7 @@ pub fn Row.date_at(self, across: F64, down: F64) -> Int {
 pub fn Row.view_box(self) -> Text {
   // There's room above the highest arc for the thing that rides on it.
   top = -@layout.sky - 18.0
-  "{F64(@first) * day_width} {top} {F64(@layout.columns) * day_width} {bottom - top}"
+  "{@left()} {top} {@right() - @left()} {bottom - top}"
 }
 
 // A time is in days, so 2.5 is halfway from the catch on the 2nd to the catch on the 3rd.

@@ -63,10 +63,9 @@ view StageRow(game: game, aim: aiming, row: Row) {
           status={status(game.run, appointment, game.today)}
         />
       }
-      if row.crosses(game.today, game.today + 1) {
-        <Juggler time={game.time}/>
-        <Flights game={game} row={row}/>
-      }
+      if row.crosses(game.today, game.today + 1) { <Juggler time={game.time}/> }
+      // The things move to the next row all together, halfway from one day to the next.
+      if row.has(game.time.round().to_int_clamped(0, 31)) { <Flights game={game} row={row}/> }
       if game.is_won {
         for number, appointment in game.puzzle.appointments if row.has(appointment.date) {
           <Firework appointment={appointment} number={number} row={row}/>
