@@ -57,3 +57,11 @@ test "Enter starts the month when nothing has the focus" {
   tab.press("enter")
   expect tab.is_visible("Pause")
 }
+
+test "a digit that's typed after adding a throw goes into that throw" {
+  tab = open_tab("/")
+  press_all(tab, "5 3")
+  tab.click("Add a throw")
+  tab.press("1")
+  expect heights(tab) == [5, 3, 1]
+}
