@@ -1,5 +1,5 @@
-import test_tabs { BrowserTab, open_tab, wait }
-import ../helpers { Silence, heights, today }
+import test_tabs { BrowserTab, css, open_tab, wait }
+import ../helpers { Silence, heights, today, write }
 import ../speaker { Speaker }
 
 with test_tabs, Speaker = Silence {}
@@ -64,4 +64,24 @@ test "a digit that's typed after adding a throw goes into that throw" {
   tab.click("Add a throw")
   tab.press("1")
   expect heights(tab) == [5, 3, 1]
+}
+
+// Some of these presses reach a limit, so that the button is disabled while it has the focus.
+test "after any control of the list, a key changes the throw that's lit and no other" {
+  set_time_limit(120s)
+  lists: List<List<Int>> = [[2, 4], [4, 2, 4, 2, 4, 2]]
+  list = each(lists)
+  control =
+    each("Throw 1", "Raise throw 1", "Lower throw 1", "Add a throw", "Remove the last throw")
+  key = each("9", "up")
+  tab = open_tab("/")
+  write(tab, list)
+  tab.click(control)
+
+  var expected = heights(tab)
+  lit = if control.ends_with("1") { 0 } else { expected.size - 1 }
+  expect tab.attribute(css(".tile.selected .height"), "aria-label") == "Throw {lit + 1}"
+  expected[lit] = if key == "up" { expected[lit] + 1 } else { 9 }
+  tab.press(key)
+  expect heights(tab) == expected
 }
