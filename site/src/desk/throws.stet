@@ -23,7 +23,11 @@ pub view Throws(game: game) {
         aria-label="End of the list"
         on.keydown={press_key(game, @count, event)}
       ></div>
-      <div class="length">
+      // These buttons are part of the list, but Enter still presses them.
+      <div
+        class="length"
+        on.keydown={if event.key != "Enter" { press_key(game, game.selected, event) }}
+      >
         <button
           aria-label="Add a throw"
           disabled={game.pattern.is_full()}

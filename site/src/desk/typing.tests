@@ -85,3 +85,10 @@ test "after any control of the list, a key changes the throw that's lit and no o
   tab.press(key)
   expect heights(tab) == expected
 }
+
+test "one Enter too many on the button that adds a throw doesn't start the month" {
+  tab = open_tab("/")
+  tab.focus("Add a throw")
+  for _ in 0..7 { tab.press("enter") }
+  expect heights(tab) == List.filled(7, 3) and tab.is_visible("Start the month")
+}
