@@ -84,3 +84,15 @@ test "on a phone, a finger that slides along aims a throw, and one that scrolls 
   tab.finger_up()
   expect heights(tab) == [5] and tab.count(css(".aim")) == 0
 }
+
+test "a click that slips over the edge of a day leaves the list alone" {
+  tab = open_tab("/")
+  write(tab, [4, 2])
+
+  // The 1st ends at x = 80.
+  tab.point_at(css("#row-0 > svg"), 79, 100)
+  tab.pointer_down()
+  tab.point_at(css("#row-0 > svg"), 81, 100)
+  tab.pointer_up()
+  expect heights(tab) == [4, 2]
+}
