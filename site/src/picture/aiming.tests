@@ -1,4 +1,4 @@
-import test_tabs { BrowserTab, css, open_blank_tab, open_tab }
+import test_tabs { BrowserTab, css, open_blank_tab, open_tab, wait }
 import ../helpers { Silence, heights, spans, today, try_list, write }
 import ../speaker { Speaker }
 
@@ -93,6 +93,46 @@ test "a click that slips over the edge of a day leaves the list alone" {
   tab.point_at(css("#row-0 > svg"), 79, 100)
   tab.pointer_down()
   tab.point_at(css("#row-0 > svg"), 81, 100)
+  tab.pointer_up()
+  expect heights(tab) == [4, 2]
+}
+
+test "a press that barely moves changes nothing, whichever edge of a day it crosses" {
+  set_time_limit(120s)
+  tab = open_tab("/")
+  tab.resize(each(440, 800, 1280), 1600)
+  try_list(tab, [4, 2])
+
+  // The 2nd runs from x = 80 to 120, and its row ends at y = 200.
+  row = css("#row-0 > svg")
+  for (x, y) in [(81.0, 100.0), (119.0, 100.0), (100.0, 198.0), (119.0, 198.0)] {
+    for (across, down) in [(-3.0, 0.0), (3.0, 0.0), (0.0, 3.0), (3.0, 3.0)] {
+      tab.point_at(row, x, y)
+      tab.pointer_down()
+      tab.point_at(row, x + across, y + down)
+      tab.pointer_up()
+      expect heights(tab) == [4, 2] and today(tab) == 31
+    }
+  }
+}
+
+test "a press that barely moves changes nothing, even if the page scrolls under it" {
+  set_time_limit(120s)
+  tab = open_tab("/")
+  tab.resize(440, 800)
+  tab.set_frame_rate(4)
+  write(tab, [4, 2])
+  tab.click("Start the month")
+  row = css("#row-0 > svg")
+  tab.point_at(row, 100, 100)
+  tab.pointer_down()
+  top = tab.bounding_box(row).y
+  wait(5s)
+
+  // At this width, a pixel is one unit of the drawing.
+  scrolled = top - tab.bounding_box(row).y
+  expect scrolled > 100.0
+  tab.point_at(row, 101, 100.0 + scrolled)
   tab.pointer_up()
   expect heights(tab) == [4, 2]
 }
