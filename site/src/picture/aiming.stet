@@ -1,10 +1,14 @@
 // Aiming a throw, by dragging from its day to the day on which it should land.
 import ../game { game }
 import ../rules/pattern { Height, highest_throw }
-import ./curves { curve }
+import ./curves { Point, curve }
 import ./layout { Row, ground, page_height, x_of }
 
-data Drag { pointer: Int, from: Int, to: Int }
+// A click may slip by this many pixels without becoming a drag.
+const slack = 8.0
+
+// `start` is where it began in the window, which stays put if the page scrolls.
+data Drag { pointer: Int, start: Point, from: Int, to: Int }
 
 // This is none unless the drag has reached a later day, so dragging back calls it off.
 fn Drag.height(self) -> Height? { Height.of(min(@to - @from, highest_throw)) }
@@ -25,11 +29,15 @@ pub helper aiming(game: game) {
     if event.button != 0 or not (1 <= date <= game.puzzle.month.last_date) { return }
 
     game.select(game.pattern.place_on(date))
-    @drag = Drag { pointer: event.id, from: date, to: date }
+    start = Point { x: event.client_x, y: event.client_y }
+    @drag = Drag { pointer: event.id, start, from: date, to: date }
   }
 
   pub fn move(row: Row, event: PointerEvent) {
-    if edit @drag is some(drag) and drag.pointer == event.id { drag.to = date_under(row, event) }
+    if edit @drag is some(drag) and drag.pointer == event.id {
+      distance = (event.client_x - drag.start.x).hypot(event.client_y - drag.start.y)
+      drag.to = if distance <= slack { drag.from } else { date_under(row, event) }
+    }
   }
 
   pub fn release(event: PointerEvent) {

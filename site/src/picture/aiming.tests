@@ -136,3 +136,11 @@ test "a press that barely moves changes nothing, even if the page scrolls under 
   tab.pointer_up()
   expect heights(tab) == [4, 2]
 }
+
+test "on a small phone, a drag to the very next day is still far enough" {
+  tab = open_tab("/")
+  tab.resize(320, 1600)
+  begin_drag(tab, 2, 3)
+  tab.pointer_up()
+  expect heights(tab) == [1]
+}
