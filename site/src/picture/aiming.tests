@@ -144,3 +144,15 @@ test "on a small phone, a drag to the very next day is still far enough" {
   tab.pointer_up()
   expect heights(tab) == [1]
 }
+
+test "a drag doesn't stick when its row goes away" {
+  set_time_limit(120s)
+  tab = open_tab("/")
+  tab.resize(500, 1600)
+  begin_drag(tab, 13, 18)
+  tab.resize(1280, 1600)
+  tab.hover(css("h1"))
+  tab.pointer_up()
+  point_at_date(tab, 20)
+  expect tab.count(css(".aim")) == 0
+}
