@@ -156,3 +156,21 @@ test "a drag doesn't stick when its row goes away" {
   point_at_date(tab, 20)
   expect tab.count(css(".aim")) == 0
 }
+
+// The days move under the pointer, so it's no longer on the one that the player chose.
+test "any rewrapping calls a drag off, and the next drag works" {
+  set_time_limit(180s)
+  (before, after) = each((500, 800), (500, 1280), (800, 500), (800, 1280), (1280, 500), (1280, 800))
+  tab = open_tab("/")
+  tab.resize(before, 1600)
+  begin_drag(tab, 23, 28)
+  expect tab.count(css(".aim")) == 1
+  tab.resize(after, 1600)
+  point_at_date(tab, 29)
+  tab.pointer_up()
+  expect heights(tab) == [3] and tab.count(css(".aim")) == 0
+
+  begin_drag(tab, 23, 28)
+  tab.pointer_up()
+  expect heights(tab) == [5]
+}
