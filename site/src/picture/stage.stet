@@ -32,6 +32,13 @@ pub view Stage(game: game) {
     Window.scroll_into_view("row-{@rows[@juggler_row].first}")
   }
 
+  // The days move when the calendar rewraps, and a row that has gone never hears the drag end.
+  task cancel_drag {
+    restart on @current_layout
+
+    @aim.cancel()
+  }
+
   <div class="stage" role="img" aria-label="The calendar for {@month.title}">
     for row in @rows { <StageRow game={game} aim={@aim} row={row}/> }
   </div>
