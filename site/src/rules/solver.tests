@@ -69,3 +69,9 @@ test "every steady list averages the number of things" {
     }
   }
 }
+
+test "however late a thing arrives, the search finds a list if there is one" {
+  puzzle = february([1, each(2..=31)])
+  has_winner = every_list(1).any(heights => play(puzzle, Pattern { heights }).is_won())
+  expect not has_winner or shortest_solution(puzzle) is not none
+}
