@@ -1,7 +1,7 @@
 // The sentences that the page builds from a puzzle or a run.
 import ./rules/calendar { Month }
 import ./rules/pattern { Pattern }
-import ./rules/puzzle { Appointment, arrive_in_time }
+import ./rules/puzzle { Appointment }
 import ./rules/replay { status }
 import ./rules/run { Day, Run }
 import ./rules/solver
@@ -29,7 +29,7 @@ fn listed(items: [Text]) -> Text {
 pub fn is_balanced(pattern: Pattern, thing_count: Int) -> Bool {
   // The player is never warned off a list that would win.
   claim every run: Run {
-    if run.is_won() and run.pattern == pattern and arrive_in_time(run.puzzle.arrivals) {
+    if run.is_won() and run.pattern == pattern {
       result == (thing_count == run.puzzle.arrivals.size)
     }
   } by {

@@ -1,6 +1,6 @@
 // What a player has earned. It's worked out again from their best list, and never stored.
 import ./pattern { Pattern }
-import ./puzzle { Puzzle, arrive_in_time }
+import ./puzzle { Puzzle }
 import ./run { play }
 import ./solver
 
@@ -14,7 +14,7 @@ pub fn medal_for(puzzle: Puzzle, best: read Pattern?) -> Medal {
   claim (result != :unearned) == (best is some(pattern) and play(puzzle, pattern).is_won())
 
   // A win gets the star just when no shorter list would have won.
-  claim if arrive_in_time(puzzle.arrivals) and best is some(pattern) and result != :unearned {
+  claim if best is some(pattern) and result != :unearned {
     (result == :star) == every other: Pattern {
       if play(puzzle, other).is_won() { pattern.heights.size <= other.heights.size }
     }

@@ -10,11 +10,9 @@ pub fn shortest_solution(puzzle: Puzzle) -> Pattern? {
   claim if result is some(pattern) { play(puzzle, pattern).is_won() }
 
   // If any list wins then one is found, and it's no longer than that one.
-  claim if arrive_in_time(puzzle.arrivals) {
-    every other: Pattern {
-      if play(puzzle, other).is_won() {
-        result is some(pattern) and pattern.heights.size <= other.heights.size
-      }
+  claim every other: Pattern {
+    if play(puzzle, other).is_won() {
+      result is some(pattern) and pattern.heights.size <= other.heights.size
     }
   }
 
