@@ -25,7 +25,8 @@ It's written in Stet, whose pages are experimental, and it has only been tried i
 
 The brief left the rest open, and this page decides it as follows.
 
-- Everything is still in the air from last month, and comes down on the first few days.
+- Everything is still in the air from last month, and comes down on the first few days. No puzzle
+  can have a thing arrive after the 14th, since no throw stays up for longer.
 - A list has 1 to 7 throws, each of 1 to 14 days. There's no 0, since there's a throw every day.
 - On a day when nothing lands, that day's number goes unused. The run goes on, but can't be won.
 - Nothing is in hand at a double catch, so an appointment on that day is missed.
@@ -51,10 +52,6 @@ These hold for every puzzle and every list.
   chosen to keep is a winning one, and earns the better of the old medal and the new.
 - The closing words are "Bravo!" or "A perfect month!" just when the run was won.
 - The list behind the hints wins. That's because the search plays each list before it offers it.
-
-These need every thing to have arrived by the 21st, which is proved of the twelve months and of
-every lucky dip. With a later arrival, the search can miss a list.
-
 - If any list wins then the search finds one, and no shorter list wins.
 - A win gets the star just when no shorter list would have won.
 - A list can only win if its average is the number of things.

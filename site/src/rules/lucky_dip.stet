@@ -1,7 +1,7 @@
 // Makes up a month from a ticket, so that the same ticket always gives the same puzzle.
 import random { Rng }
 import ./calendar { Date, Month }
-import ./puzzle { Appointment, Arrival, Puzzle, Thing, arrive_in_time }
+import ./puzzle { Appointment, Arrival, Puzzle, Thing }
 import ./run { Run, play }
 import ./solver
 
@@ -21,8 +21,6 @@ const most_appointments = 5
 const least_gap = 3
 
 pub fn draw(difficulty: Difficulty, ticket: Ticket) -> Puzzle {
-  claim arrive_in_time(result.arrivals)
-
   var rng = random.stream(ticket, Int(difficulty))
   loop {
     if try_to_draw(difficulty, edit rng) is some(puzzle) { return puzzle }

@@ -22,7 +22,7 @@ pub fn medal_for(puzzle: Puzzle, best: read Pattern?) -> Medal {
 
   pattern = best else return :unearned
   if not play(puzzle, pattern).is_won() { return :unearned }
-  shortest = solver.shortest_solution(puzzle) else pattern
+  shortest = solver.shortest_solution(puzzle) else panic("the search misses no winning list")
   if pattern.heights.size <= shortest.heights.size { :star } else { :tick }
 }
 

@@ -1,5 +1,6 @@
 // What a month asks of the juggler.
 import ./calendar { Date, Month }
+import ./pattern { highest_throw }
 
 pub table Thing | noun: Str {
   ball          | "red ball"
@@ -13,14 +14,12 @@ pub table Thing | noun: Str {
   piano         | "piano"
 }
 
-// Each thing is still up from last month, and first comes down on this date.
-pub data Arrival { thing: Thing, date: Date }
+// No throw from last month can stay up for longer than this. The solver relies on that, since a
+// whole pass through the longest list has to fit after each arrival, even in February.
+pub type ArrivalDate = Int where 1 <= it <= highest_throw
 
-// The solver needs a whole pass through the longest list to fit after each arrival, even in
-// February.
-pub spec fn arrive_in_time(arrivals: [Arrival]) -> Bool {
-  every arrival in arrivals { arrival.date <= 21 }
-}
+// Each thing is still up from last month, and first comes down on this date.
+pub data Arrival { thing: Thing, date: ArrivalDate }
 
 // The occasion is worded to follow "for", as in "the match".
 pub data Appointment { key date: Date, thing: Thing, occasion: Text }

@@ -1,10 +1,11 @@
-import ./calendar { Date, Month }
+import ./calendar { Month }
+import ./puzzle { ArrivalDate }
 
 const match_day = Appointment { date: 5, thing: :ball, occasion: "the match" }
 const lunch = Appointment { date: 10, thing: :melon, occasion: "lunch" }
 
 // The things arrive in the order of their table: ball, melon, teapot and so on.
-fn puzzle_of(month: Month, dates: [Date]) -> Puzzle {
+fn puzzle_of(month: Month, dates: [ArrivalDate]) -> Puzzle {
   arrivals = List.filled_by(dates.size, i => Arrival { thing: Thing.all[i], date: dates[i] })
   Puzzle { month, arrivals, appointments: [match_day, lunch] }
 }
@@ -49,9 +50,9 @@ test "empty hands let the run go on, but it isn't won even with every appointmen
 }
 
 test "a double catch on the last day loses the month" {
-  puzzle = Puzzle { ..puzzle_of(:february, [1, 28]), appointments: [] }
-  run = play(puzzle, Pattern { heights: [1] })
-  expect hands(run) == "b".repeat(27) + "!"
+  puzzle = Puzzle { ..puzzle_of(:february, [1, 14]), appointments: [] }
+  run = play(puzzle, Pattern { heights: [1, 1, 2, 14, 1] })
+  expect hands(run) == "bbb-bbbb-bbbbmbbbb-bbbb-bbb!"
   expect not run.is_won()
 }
 

@@ -1,6 +1,6 @@
 // Finds the lists that win a month. The search only proposes them, and `play` decides.
 import ./pattern { Height, Pattern, longest_pattern }
-import ./puzzle { Arrival, Puzzle, arrive_in_time }
+import ./puzzle { Arrival, Puzzle }
 import ./run { Run, play }
 
 part proofs/solver
@@ -87,7 +87,7 @@ fn aim_throws(heights: List<Height>, free: [Int]) -> List<Pattern> {
 
 // The page tells the player that a list has to average the number of things.
 pub proof fn winners_are_balanced(run: Run) {
-  require run.is_won(), arrive_in_time(run.puzzle.arrivals)
+  require run.is_won()
 
   spec heights = run.pattern.heights
   claim heights.sum(height => Int(height)) == run.puzzle.arrivals.size * heights.size
@@ -102,10 +102,7 @@ pub proof fn winners_are_balanced(run: Run) {
 }
 
 spec fn is_sought(run: Run, arrivals: [Arrival], length: Int) -> Bool {
-  run.is_won()
-    and run.puzzle.arrivals == arrivals
-    and arrive_in_time(arrivals)
-    and run.pattern.heights.size == length
+  run.is_won() and run.puzzle.arrivals == arrivals and run.pattern.heights.size == length
 }
 
 // The date on which a day's throw comes down.

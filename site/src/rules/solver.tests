@@ -1,8 +1,7 @@
-import ./calendar { Date }
 import ./pattern { highest_throw }
-import ./puzzle { Appointment, Thing }
+import ./puzzle { Appointment, ArrivalDate, Thing }
 
-fn february(dates: [Date], appointments: List<Appointment> = []) -> Puzzle {
+fn february(dates: [ArrivalDate], appointments: List<Appointment> = []) -> Puzzle {
   arrivals = List.filled_by(dates.size, i => Arrival { thing: Thing.all[i], date: dates[i] })
   Puzzle { month: :february, arrivals, appointments }
 }
@@ -19,7 +18,7 @@ fn every_list(length: Int) -> List<List<Height>> {
 }
 
 // These are all the ways in which the page's months begin.
-const openings: List<List<Date>> = [
+const openings: List<List<ArrivalDate>> = [
   [1, 2, 3],
   [1, 2, 4],
   [1, 2, 3, 4],
@@ -70,8 +69,10 @@ test "every steady list averages the number of things" {
   }
 }
 
-test "however late a thing arrives, the search finds a list if there is one" {
-  puzzle = february([1, each(2..=31)])
+test "a late arrival is refused, or else the search finds a list if there is one" {
+  date = each(2..=31)
+  expect (ArrivalDate.of(date) is none) == (date > 14)
+  puzzle = february([1, ArrivalDate.of(date) else return])
   has_winner = every_list(1).any(heights => play(puzzle, Pattern { heights }).is_won())
   expect not has_winner or shortest_solution(puzzle) is not none
 }

@@ -1,6 +1,6 @@
 // The twelve months that were written by hand, which get harder as the year goes on.
 import ./calendar { Date, Month }
-import ./puzzle { Appointment, Arrival, Puzzle, Thing, arrive_in_time }
+import ./puzzle { Appointment, Arrival, ArrivalDate, Puzzle, Thing }
 
 pub table introduction(month: Month) -> Str {
   :january   => "A throw of 3 stays up for three days. You throw the red ball on the 1st, and the match is on the 5th…"
@@ -18,7 +18,7 @@ pub table introduction(month: Month) -> Str {
 }
 
 pub fn puzzle_for(month: Month) -> Puzzle {
-  claim result.month == month and arrive_in_time(result.arrivals)
+  claim result.month == month
 
   Puzzle {
     month,
@@ -28,7 +28,7 @@ pub fn puzzle_for(month: Month) -> Puzzle {
   }
 }
 
-table arrivals(month: Month) -> List<(Date, Thing)> {
+table arrivals(month: Month) -> List<(ArrivalDate, Thing)> {
   :january   => [(1, :ball), (2, :melon), (3, :teapot)]
   :february  => [(1, :cake), (2, :boot), (3, :trumpet)]
   :march     => [(1, :umbrella), (2, :ball), (3, :cake)]

@@ -69,9 +69,6 @@ proof fn arrival_is_caught(run: Run, thing: Int) {
   require run.is_won(), 0 <= thing < run.puzzle.arrivals.size
 
   spec date = run.puzzle.arrivals[thing].date
-
-  require date <= 28
-
   claim caught(run, date) == thing and source(run, date) < 1
 
   stays_up(run, thing, 1, date)
@@ -95,7 +92,7 @@ proof fn landing_is_free(run: Run, date: Int) {
   spec lands = landing(run.pattern, date)
   throw_is_caught(run, date)
   prove every i, arrival in run.puzzle.arrivals { arrival.date != lands } by {
-    if arrival.date <= 28 { arrival_is_caught(run, i) }
+    arrival_is_caught(run, i)
   }
 
   // If a throw had come down one pass earlier, its repeat would collide with this one.
@@ -112,9 +109,7 @@ proof fn landing_is_free(run: Run, date: Int) {
 proof fn free_date_is_landed_on(run: Run, date: Int) {
   spec length = run.pattern.heights.size
 
-  require run.is_won(),
-    arrive_in_time(run.puzzle.arrivals),
-    is_free(run.puzzle.arrivals, length, date)
+  require run.is_won(), is_free(run.puzzle.arrivals, length, date)
 
   claim 1 <= source(run, date) <= length and landing(run.pattern, source(run, date)) == date
 
@@ -131,7 +126,7 @@ proof fn free_date_is_landed_on(run: Run, date: Int) {
 }
 
 proof fn arrivals_differ(run: Run) {
-  require run.is_won(), arrive_in_time(run.puzzle.arrivals)
+  require run.is_won()
   claim run.puzzle.arrivals.all_distinct(arrival => arrival.date)
 
   prove every i, arrival in run.puzzle.arrivals { caught(run, arrival.date) == i } by {
@@ -142,7 +137,7 @@ proof fn arrivals_differ(run: Run) {
 proof fn winner_fills_free_dates(run: Run, free: [Int]) {
   spec length = run.pattern.heights.size
 
-  require run.is_won(), arrive_in_time(run.puzzle.arrivals)
+  require run.is_won()
   require are_the_free_dates(free, run.puzzle.arrivals, length)
 
   claim free.size == length and finishes(run.pattern, [], free)
@@ -205,7 +200,7 @@ proof fn takes_next_throw(heights: [Height], free: [Int]) {
 // The average follows from adding up the dates that one pass fills, in two ways.
 
 proof fn arrival_is_needed(run: Run, thing: Int) {
-  require run.is_won(), arrive_in_time(run.puzzle.arrivals), 0 <= thing < run.puzzle.arrivals.size
+  require run.is_won(), 0 <= thing < run.puzzle.arrivals.size
 
   spec length = run.pattern.heights.size
   spec date = run.puzzle.arrivals[thing].date
@@ -220,7 +215,7 @@ proof fn arrival_is_needed(run: Run, thing: Int) {
 }
 
 proof fn fills_needed_dates(run: Run) {
-  require run.is_won(), arrive_in_time(run.puzzle.arrivals)
+  require run.is_won()
 
   spec length = run.pattern.heights.size
   spec taken = run.puzzle.arrivals.map(arrival => arrival.date)
