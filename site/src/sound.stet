@@ -16,7 +16,8 @@ pub fn play_day(run: Run, date: Int) {
   day = run.day(date) else return
   match day.hand {
     :holding(thing) => {
-      place = day.sky.find_where(flight => flight.thing == thing) else return
+      place = day.sky.find_where(flight => flight.thing == thing)
+        else panic("what's in hand came from the sky")
       pitch = scale[place % scale.size]
       ring(Note { pitch })
       if run.puzzle.appointments.any(each => each.date == date and run.keeps(each)) {
