@@ -16,6 +16,21 @@ It's written in Stet, whose pages are experimental, and it has only been tried i
     stet prove          # proves the claims
     stet release        # writes the site to site/dist, to be served at the top of a site
 
+## Open questions for the owner
+
+The brief doesn't settle these, so each says what the page does now.
+
+- **Should a list be recoverable?** A digit that's typed outside the list begins a new one, and
+  there's no undo. A month's best winning list is saved for its medal, but never shown again. If two
+  tabs edit the same month, the later edit is the one that's kept.
+- **Should empty hands lose the month?** They do, even with every appointment kept. If they didn't,
+  a plain 4 would win January, and the puzzles would need making again.
+- **Should one unreadable saved list cost only its own month?** It now hides every medal, or every
+  draft, and the next save starts afresh, with the old text set aside. The page never writes such a
+  list, but going back from a version with higher limits could leave one.
+- **Should the calendar be described in words?** A screen reader gets the list, the diary and each
+  day that the slider stops on, but not the days on which the things first come down.
+
 ## The rules
 
 1. A throw of a given number lands exactly that many days later.
@@ -32,6 +47,8 @@ The brief left the rest open, and this page decides it as follows.
 - Nothing is in hand at a double catch, so an appointment on that day is missed.
 - To win, catch one thing on every day and keep every appointment. What would land after the
   month's last day doesn't count.
+- A press on the calendar has to move more than 8 pixels to aim a throw. Escape calls a drag off, and
+  so does the calendar rewrapping.
 - Hints are free, and any month can be played at any time.
 
 ## What's proved
@@ -43,11 +60,12 @@ These hold for every puzzle and every list.
 - At any moment of a replay, even between two days, the drawing is handed each of the month's things
   once, on the flight that it's making then. It's also handed just the flights that have landed, and
   what was in hand on each day so far.
-- A flight's curve runs from the day of its throw to the day of its landing, however long it is.
-  When the calendar wraps, each date is in just one row.
+- A flight's curve is given the days of its throw and its landing as its ends, however long it is.
+  Working out its points is only tested. When the calendar wraps, each date is in just one row.
 - An appointment is marked kept just when its day has come and its thing was in hand, and missed
   just when its day has come and it wasn't. It's only cut off once the run has ended before it.
-- Changing, adding or removing a throw leaves the others as they were.
+- Changing, adding or removing a throw leaves the others as they were. Which edit a key, a button or
+  a drag makes is only tested.
 - A month has a medal just when the list that's saved for it wins. After a win, the list that's
   chosen to keep is a winning one, and earns the better of the old medal and the new.
 - The closing words are "Bravo!" or "A perfect month!" just when the run was won.
@@ -62,15 +80,15 @@ those functions or draws from their answers, nor a call that panics or never end
 
 ## What's only tested
 
-- All that the page draws, including turning days into coordinates and putting each arc in its rows.
-  read_back.tests compares the arcs, the things, the calendar and the diary with a separate model.
-  It tries every month, every height and each width of calendar, and a sample of lucky dips, lists
-  and moments, on and between days.
+- All that the page draws, including turning days into coordinates, putting each arc in its rows and
+  keeping each thing inside the picture. read_back.tests compares the arcs, the things, the calendar
+  and the diary with a separate model. It tries every month, every height and each width of
+  calendar, and a sample of lucky dips, lists and moments, on and between days.
 - The page's other words, and its controls, saving and choice of notes. Page tests compare them with
   answers that were worked out by hand.
 - That each of the twelve months, and 600 sampled lucky dips, can be won and has just one shortest
   solution. That making up a dip comes to an end is only tested too. All 300,000 dips passed that
-  test once, in a run by hand.
+  test in a run by hand, and none took more than 11 tries to make.
 - That the weekdays are those of 2027.
 
 How it looks was checked by eye. Nobody has listened to the sound, or tried a screen reader.
