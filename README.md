@@ -16,21 +16,6 @@ It's written in Stet, whose pages are experimental, and it has only been tried i
     stet prove          # proves the claims
     stet release        # writes the site to site/dist, to be served at the top of a site
 
-## Open questions for the owner
-
-The brief doesn't settle these, so each says what the page does now.
-
-- **Should a list be recoverable?** A digit that's typed outside the list begins a new one, and
-  there's no undo. A month's best winning list is saved for its medal, but never shown again. If two
-  tabs edit the same month, the later edit is the one that's kept.
-- **Should empty hands lose the month?** They do, even with every appointment kept. If they didn't,
-  a plain 4 would win January, and the puzzles would need making again.
-- **Should one unreadable saved list cost only its own month?** It now hides every medal, or every
-  draft, and the next save starts afresh, with the old text set aside. The page never writes such a
-  list, but going back from a version with higher limits could leave one.
-- **Should the calendar be described in words?** A screen reader gets the list, the diary and each
-  day that the slider stops on, but not the days on which the things first come down.
-
 ## The rules
 
 1. A throw of a given number lands exactly that many days later.
@@ -38,18 +23,28 @@ The brief doesn't settle these, so each says what the page does now.
 3. Two landings on one day always end the run.
 4. An appointment is kept only when its thing is the one in hand.
 
-The brief left the rest open, and this page decides it as follows.
+The brief left the rest open, and it's decided as follows.
 
 - Everything is still in the air from last month, and comes down on the first few days. No puzzle
   can have a thing arrive after the 14th, since no throw stays up for longer.
+- A sentence beside the diary says when the things first come down, in every month and lucky dip. It
+  names just the things and days that the run begins with, each thing once and in order of date. It's
+  the same whatever the list is, and however far the month has played.
 - A list has 1 to 7 throws, each of 1 to 14 days. There's no 0, since there's a throw every day.
-- On a day when nothing lands, that day's number goes unused. The run goes on, but can't be won.
+- Empty hands lose the month, even with every appointment kept, since the juggler makes one throw a
+  day and can't with nothing in hand. That day's number goes unused, and the run goes on.
 - Nothing is in hand at a double catch, so an appointment on that day is missed.
 - To win, catch one thing on every day and keep every appointment. What would land after the
   month's last day doesn't count.
 - A press on the calendar has to move more than 8 pixels to aim a throw. Escape calls a drag off, and
   so does the calendar rewrapping.
 - Hints are free, and any month can be played at any time.
+- "My best list" is there just when the open month has a medal, so never in a lucky dip. It gives the
+  list that's kept for that medal, which wins the month and earns that medal. Like any edit, that
+  takes the month back to its start and is saved as the draft. If the editor already has that list,
+  nothing changes.
+- There's no general undo. A digit that's typed outside the list begins a new one, and if two tabs
+  edit the same month, the later edit is the one that's kept.
 
 ## What's proved
 
