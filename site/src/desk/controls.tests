@@ -1,5 +1,5 @@
 import test_tabs { BrowserTab, css, open_tab, wait }
-import ../helpers { Silence, hands, spans, today, write }
+import ../helpers { Silence, hands, spans, today, verdict, write }
 import ../speaker { Speaker }
 
 with test_tabs, Speaker = Silence {}
@@ -88,4 +88,12 @@ test "changing a throw in the middle of the month goes back to planning" {
   wait(1s)
   expect today(tab) == 0 and tab.count(css(".trail")) == 0
   expect tab.is_visible("Start the month")
+}
+
+test "a second Enter on Skip leaves the verdict showing" {
+  tab = open_tab("/")
+  write(tab, [4, 2])
+  tab.focus("Skip to the end")
+  for _ in 0..2 { tab.press("enter") }
+  expect verdict(tab)[0] == "A perfect month!" and today(tab) == 31
 }

@@ -18,3 +18,11 @@ test "hints give away a winning list one throw at a time, and leave the player's
   tab.click("On to July")
   expect tab.count(css(".hint b")) == 0
 }
+
+test "one Enter too many on Hint keeps the focus there, and doesn't start the month" {
+  tab = open_tab("/")
+  tab.focus("Hint")
+  for _ in 0..3 { tab.press("enter") }
+  expect tab.texts(css(".hint p")) == ["Try 4 2"]
+  expect tab.is_visible("Start the month") and tab.is_focused("Hint")
+}
