@@ -38,6 +38,8 @@ The brief left the rest open, and it's decided as follows.
   month's last day doesn't count.
 - A press on the calendar has to move more than 8 pixels to aim a throw. Escape calls a drag off, and
   so does the calendar rewrapping.
+- A button that has nothing left to do is dimmed and announced that way, but keeps the focus. Enter
+  on it does nothing, and Tab goes on from it.
 - Hints are free, and any month can be played at any time.
 - "My best list" is there just when the open month has a medal, so never in a lucky dip. It gives the
   list that's kept for that medal, which wins the month and earns that medal. Like any edit, that

@@ -1,4 +1,4 @@
-import test_tabs { BrowserTab, css, open_tab, wait }
+import test_tabs { BrowserTab, css, open_tab, role, wait }
 import ../helpers { Silence, write }
 import ../speaker { Speaker }
 
@@ -16,7 +16,8 @@ const spendings: List<Spending> = [
   Spending { button: "Lower throw 1", list: [2, 4], next: "Throw 2" },
 ]
 
-fn expect_spent(tab: BrowserTab, button: Str, next: Str) {
+fn expect_spent(tab: BrowserTab, name: Str, next: Str) {
+  button = role(:button, name)
   before = tab.texts(css("main"))
   for key in ["enter", "space", "shift+enter"] {
     tab.press(key)

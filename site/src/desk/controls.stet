@@ -1,6 +1,7 @@
 // The controls that start the month, and move through it.
 import icons { Icon }
 import ../game { Phase, game }
+import ./button { Button }
 
 table play_label(phase: Phase) -> Str {
   :planning => "Start the month"
@@ -17,15 +18,15 @@ pub view Controls(game: game) {
       <Icon name={if game.phase == :playing { icons.pause } else { icons.play }}/>
       {play_label(game.phase)}
     </button>
-    <button
+    <Button
       class="skip"
       aria-label="Skip to the end"
       data-tip="Skip to the end"
-      disabled={game.phase == :over}
-      on.click={game.go_to(@last_date)}
+      is_spent={game.phase == :over}
+      on.press={game.go_to(@last_date)}
     >
       <Icon name={icons.skip_forward}/>
-    </button>
+    </Button>
     <input
       type="range"
       aria-label="Day of the month"

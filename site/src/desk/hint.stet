@@ -1,19 +1,20 @@
 // Gives away the shortest list, one throw at a time.
 import icons { Icon }
 import ../rules/pattern { Pattern }
+import ./button { Button }
 
 pub view Hint(solution: Pattern) {
   var revealed = 0
 
   <div class="hint">
-    <button
+    <Button
       class="ghost small"
-      disabled={@revealed == solution.heights.size}
-      on.click={@revealed += 1}
+      is_spent={@revealed == solution.heights.size}
+      on.press={@revealed += 1}
     >
       <Icon name={icons.lightbulb}/>
       "Hint"
-    </button>
+    </Button>
     <p aria-live="polite">
       if @revealed > 0 {
         "Try "

@@ -14,15 +14,15 @@
 .tile.selected { background: var(--gold); }
 
 .tile button { display: grid; place-items: center; height: 2rem; border-radius: 0; }
-.tile button:hover:enabled { background: rgb(37 33 59 / 0.1); }
-.tile button:disabled { opacity: 0.25; }
+.tile button[aria-disabled=false]:hover { background: rgb(37 33 59 / 0.1); }
+.tile button[aria-disabled=true] { opacity: 0.25; }
 button { touch-action: manipulation; }
 
 .height { font: 700 2.2rem / 1.1 var(--font-heading); font-variant-numeric: lining-nums; text-align: center; }
 
 .length { display: grid; flex: none; gap: 0.4rem; }
-.length button { width: 2.6rem; height: auto; padding: 0; border: 2px dashed #a8997a; border-radius: 0.7rem; background: none; box-shadow: none; }
-.length button:hover:enabled { border-color: var(--ink); background: var(--sheet); }
+.dashed { width: 2.6rem; height: auto; padding: 0; border: 2px dashed #a8997a; border-radius: 0.7rem; background: none; box-shadow: none; }
+.dashed[aria-disabled=false]:hover { border-color: var(--ink); background: var(--sheet); }
 
 .balance { margin: 0.5rem 0 0; color: var(--red); font-size: 0.9rem; }
 .balance.balanced { color: var(--green); }

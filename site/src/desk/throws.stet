@@ -3,6 +3,7 @@ import icons { Icon }
 import ../game { game }
 import ../rules/pattern { Height, highest_throw }
 import ../wording
+import ./button { Button }
 import ./hint { Hint }
 import ./typing { press_key }
 
@@ -28,20 +29,22 @@ pub view Throws(game: game) {
         class="length"
         on.keydown={if event.key != "Enter" { press_key(game, game.selected, event) }}
       >
-        <button
+        <Button
+          class="dashed"
           aria-label="Add a throw"
-          disabled={game.pattern.is_full()}
-          on.click={game.add_throw(game.thing_count)}
+          is_spent={game.pattern.is_full()}
+          on.press={game.add_throw(game.thing_count)}
         >
           <Icon name={icons.plus}/>
-        </button>
-        <button
+        </Button>
+        <Button
+          class="dashed"
           aria-label="Remove the last throw"
-          disabled={@count == 1}
-          on.click={game.remove_throw(@count - 1)}
+          is_spent={@count == 1}
+          on.press={game.remove_throw(@count - 1)}
         >
           <Icon name={icons.minus}/>
-        </button>
+        </Button>
       </div>
     </div>
     <p class="balance" class.balanced={wording.is_balanced(game.pattern, game.thing_count)}>
@@ -59,15 +62,15 @@ view Tile(game: game, place: Int, height: Height) {
     on.focusin={game.select(place)}
     on.keydown={press_key(game, place, event)}
   >
-    <button
+    <Button
       class="plain"
       tabindex="-1"
       aria-label="Raise throw {place + 1}"
-      disabled={height == highest_throw}
-      on.click={game.nudge(place, 1)}
+      is_spent={height == highest_throw}
+      on.press={game.nudge(place, 1)}
     >
       <Icon name={icons.chevron_up}/>
-    </button>
+    </Button>
     <div
       id="throw-{place}"
       class="height"
@@ -80,14 +83,14 @@ view Tile(game: game, place: Int, height: Height) {
     >
       "{height}"
     </div>
-    <button
+    <Button
       class="plain"
       tabindex="-1"
       aria-label="Lower throw {place + 1}"
-      disabled={height == 1}
-      on.click={game.nudge(place, -1)}
+      is_spent={height == 1}
+      on.press={game.nudge(place, -1)}
     >
       <Icon name={icons.chevron_down}/>
-    </button>
+    </Button>
   </div>
 }
