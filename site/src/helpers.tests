@@ -1,4 +1,5 @@
 // Steps and readings that the page tests share.
+import json
 import test_tabs { BrowserTab, css }
 import ./speaker { Note, Speaker }
 
@@ -60,4 +61,13 @@ pub fn verdict(tab: BrowserTab) -> List<Text> { tab.texts(css(".report > *")) }
 pub fn try_list(tab: BrowserTab, wanted: [Int]) {
   write(tab, wanted)
   tab.click("Skip to the end")
+}
+
+// A list as the page saves it, though this one needn't be possible.
+pub fn as_saved(list: [Int]) -> Text { `{"heights":` + json.encode(list.list()) + "}" }
+
+// Fills "wins" or "drafts" with a piece of JSON for each puzzle's id.
+pub fn store(tab: BrowserTab, slot: Str, entries: [(Text, Text)]) {
+  members = entries.map(((id, entry)) => "{json.quote(id)}:{entry}")
+  tab.store(:local, slot, `{"patterns":{` + members.join(",") + "}}")
 }

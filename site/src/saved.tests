@@ -1,5 +1,5 @@
-import test_tabs { css, open_tab, wait }
-import ./helpers { Silence, heights, today, try_list, verdict, write }
+import test_tabs { BrowserTab, css, open_tab, wait }
+import ./helpers { Silence, as_saved, heights, store, today, try_list, verdict, write }
 import ./speaker { Speaker }
 
 with test_tabs, Speaker = Silence {}
@@ -97,4 +97,35 @@ test "the game can still be won when nothing can be saved" {
   tab.set_storage_full(true)
   try_list(tab, [4, 2])
   expect verdict(tab)[0] == "A perfect month!"
+}
+
+fn stars(tab: BrowserTab) -> List<Text> { tab.texts(css("[data-medal=star]")) }
+
+test "a win that can't be read costs only its own medal" {
+  tab = open_tab("/?month=april")
+  store(tab, "wins", [
+    ("january", as_saved([4, 2])),
+    ("february", as_saved([4, 4, 1])),
+    ("march", as_saved([15])),
+  ])
+  tab.reload()
+  expect stars(tab) == ["Jan", "Feb"] and tab.is_visible("March, not won yet")
+  try_list(tab, [5, 1])
+  tab.reload()
+  expect stars(tab) == ["Jan", "Feb", "Apr"]
+}
+
+test "a draft that can't be read costs only its own month" {
+  tab = open_tab("/")
+  store(tab, "drafts", [("january", as_saved([5, 1])), ("february", as_saved([]))])
+  tab.reload()
+  expect heights(tab) == [5, 1]
+  tab.click("February, not won yet")
+  expect heights(tab) == [3]
+  tab.click("May, not won yet")
+  write(tab, [6, 2])
+  tab.reload()
+  expect heights(tab) == [6, 2]
+  tab.click("January, not won yet")
+  expect heights(tab) == [5, 1]
 }
