@@ -1,4 +1,4 @@
-import test_tabs { BrowserTab, css, open_tab, wait }
+import test_tabs { BrowserTab, css, open_blank_tab, open_tab, wait }
 import ./helpers { Silence, as_saved, heights, store, today, try_list, verdict, write }
 import ./speaker { Speaker }
 
@@ -128,4 +128,48 @@ test "a draft that can't be read costs only its own month" {
   expect heights(tab) == [6, 2]
   tab.click("January, not won yet")
   expect heights(tab) == [5, 1]
+}
+
+// Each way in which JSON can fail to be a list.
+const unreadable: List<Text> = [
+  as_saved([]), as_saved([0]), as_saved([5, 3, 15]), as_saved([3, 3, 3, 3, 3, 3, 3, 3]),
+  `{"heights":[4.5]}`, `{"heights":[1e999]}`, `{"heights":["4",null]}`, `{"heights":4}`,
+  `{"heights":[],"heights":[]}`, `{}`, "[5,3,1]", "null", "true", `"\ud800"`,
+  "[".repeat(2000) + "]".repeat(2000),
+]
+
+test "whatever can't be read, the lists before and after it are kept through later saves" {
+  set_time_limit(120s)
+  spoiled = each(unreadable)
+  tab = open_blank_tab()
+  for slot in ["wins", "drafts"] {
+    store(tab, slot, [
+      ("january", as_saved([4, 2])),
+      ("march", spoiled),
+      ("april", spoiled),
+      ("gentle-7", spoiled),
+      ("february", as_saved([4, 4, 1])),
+    ])
+  }
+
+  tab.visit("/?month=april")
+  expect stars(tab) == ["Jan", "Feb"] and heights(tab) == [3]
+  try_list(tab, [5, 1])
+  tab.reload()
+  expect stars(tab) == ["Jan", "Feb", "Apr"] and heights(tab) == [5, 1]
+  tab.visit("/?month=january")
+  expect heights(tab) == [4, 2]
+  tab.visit("/?month=february")
+  expect heights(tab) == [4, 4, 1]
+}
+
+test "where nothing at all can be made out, the page starts afresh" {
+  text = each("", "[]", `{"patterns":7}`, `{"patterns":{"janu`)
+  tab = open_blank_tab()
+  for slot in ["wins", "drafts"] { tab.store(:local, slot, text) }
+  tab.visit("/")
+  expect stars(tab).is_empty() and heights(tab) == [3]
+  try_list(tab, [4, 2])
+  tab.visit("/?month=january")
+  expect stars(tab) == ["Jan"] and heights(tab) == [4, 2]
 }
