@@ -47,6 +47,8 @@ The brief left the rest open, and it's decided as follows.
   nothing changes.
 - There's no general undo. A digit that's typed outside the list begins a new one, and if two tabs
   edit the same month, the later edit is the one that's kept.
+- A saved list that can't be read costs only its own puzzle's medal or draft, and the others outlast
+  later saves. If nothing at all can be made out of the wins, or of the drafts, those start afresh.
 
 ## What's proved
 

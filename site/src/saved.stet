@@ -11,8 +11,25 @@ import ./rules/year
 data Lists { patterns: Map<Text, Pattern> = Map() }
 Lists is Json
 
-live drafts = storage.slot("drafts", Lists {})
-live wins = storage.slot("wins", Lists {})
+fn read_lists(text: Str) -> Lists? {
+  json.decode_saved<Lists>(text) catch _ { return salvage(text) }
+}
+
+// Takes the lists one at a time, so that one which can't be read costs only its own puzzle.
+fn salvage(text: Str) -> Lists? {
+  options = json.Options { allow_duplicates: true, keep_deeper_raw: true }
+  document = json.parse_with(text, options) catch _ { return none }
+  entries = document.at("patterns").entries() catch _ { return none }
+  var lists = Lists {}
+  for entry in entries {
+    lists.patterns[entry.name] = entry.value.decode<Pattern>() catch _ { continue }
+  }
+
+  lists
+}
+
+live drafts = storage.slot("drafts", Lists {}, from_text: read_lists)
+live wins = storage.slot("wins", Lists {}, from_text: read_lists)
 
 live medals = Month.all.map(month => {
   medal_for(year.puzzle_for(month), @wins.value.patterns.get(month.name))

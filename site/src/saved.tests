@@ -148,6 +148,7 @@ test "whatever can't be read, the lists before and after it are kept through lat
       ("march", spoiled),
       ("april", spoiled),
       ("gentle-7", spoiled),
+      ("march", spoiled),
       ("february", as_saved([4, 4, 1])),
     ])
   }
