@@ -1,6 +1,10 @@
 // Where the controls and the verdict are in the window.
+import json
 import test_tabs { BoundingBox, BrowserTab, css, open_blank_tab, wait }
 import ../helpers { Silence, as_saved, store, verdict }
+import ../rules/calendar { Month }
+import ../rules/solver
+import ../rules/year
 import ../speaker { Speaker }
 
 with test_tabs, Speaker = Silence {}
@@ -14,7 +18,7 @@ fn crowded_december(width: Int, height: Int) -> BrowserTab {
   tab
 }
 
-fn places(tab: BrowserTab) -> List<BoundingBox> { tab.bounding_boxes(css(".controls > *")) }
+fn places(tab: BrowserTab) -> List<BoundingBox> { tab.bounding_boxes(css(".controls > *, .tile")) }
 
 test "on a phone, the slider and the start button stay still at a double catch" {
   tab = crowded_december(each(320, 360, 390), 740)
@@ -28,4 +32,77 @@ test "on a phone, the slider and the start button stay still at a double catch" 
   expect verdict(tab)[1]
     == "Down came the trumpet (thrown on the 1st), the piano (thrown on the 2nd), the cat (thrown"
       + " on the 3rd), the boot (thrown on the 4th) and the cake (thrown on the 5th) together."
+}
+
+// Each has a width, a height, and how many pixels a dock along its bottom may cover before the
+// month starts.
+const windows: List<(Int, Int, F64?)> = [
+  (320, 740, 249.0), (390, 740, 249.0), (639, 500, 249.0), (360, 1800, 249.0),
+  (640, 740, 349.0), (656, 740, 234.0), (700, 740, 213.0), (999, 740, 213.0), (800, 1800, 213.0),
+  (320, 480, none), (568, 320, none), (740, 490, none), (1000, 600, none), (1280, 800, none),
+]
+
+fn is_inside(inner: BoundingBox, outer: BoundingBox) -> Bool {
+  outer.x <= inner.x
+    and inner.x + inner.width <= outer.x + outer.width
+    and outer.y <= inner.y
+    and inner.y + inner.height <= outer.y + outer.height
+}
+
+// A page whose controls should stay at `places`.
+data Watch { tab: BrowserTab, window: BoundingBox, is_docked: Bool, places: List<BoundingBox> }
+
+fn watch(tab: BrowserTab, width: Int, height: Int, most_covered: F64?) -> Watch {
+  if most_covered is some(limit) { expect tab.bounding_box(css(".dock")).height <= limit }
+  tab.focus("Day of the month")
+  tab.focus(css("#play"))
+  wait(1s)
+  window = BoundingBox { x: 0.0, y: 0.0, width: F64(width), height: F64(height) }
+  Watch { tab, window, is_docked: most_covered is not none, places: places(tab) }
+}
+
+fn Watch.check(self, headline: Str) {
+  wait(1s)
+  expect verdict(@tab)[0] == headline and places(@tab) == @places
+  expect not @tab.overflows_horizontally(css("html"))
+
+  frame = @tab.bounding_box(css(".verdict"))
+  neighbors = @tab.bounding_boxes(css(".throws, .controls"))
+  for part in @tab.bounding_boxes(css(".report > *, .onward, .year-end")) {
+    expect is_inside(part, frame) and not neighbors.any(other => other.overlaps(part))
+    if @is_docked { expect is_inside(part, @window) }
+  }
+}
+
+test "in any window, the controls stay still as a month goes wrong, and every verdict is in sight" {
+  set_time_limit(120s)
+  (width, height, most_covered) = each(windows)
+  tab = crowded_december(width, height)
+  watched = watch(tab, width, height, most_covered)
+  for (date, headline) in [
+    ("10", "Friday the 10th"),
+    ("11", "Double catch on Saturday the 11th!"),
+    ("0", "Catch one thing a day, and keep the diary."),
+  ] {
+    tab.type("Day of the month", date)
+    watched.check(headline)
+  }
+}
+
+test "in any window, the controls stay still at a win, and at the last win of the year" {
+  set_time_limit(120s)
+  (width, height, most_covered) = each(windows)
+  tab = crowded_december(width, height)
+  for key in "9 7 5 3 1".words() { tab.press(key) }
+  watched = watch(tab, width, height, most_covered)
+  tab.type("Day of the month", "31")
+  watched.check("A perfect month!")
+
+  store(tab, "wins", Month.all.map(month => {
+    found = solver.shortest_solution(year.puzzle_for(month)) else panic("there's no solution")
+    (Text(month.name), json.encode(found))
+  }))
+
+  watched.check("A perfect month!")
+  expect tab.is_visible("That's the whole year juggled, with 12 of 12 stars.")
 }
