@@ -40,6 +40,9 @@ The brief left the rest open, and it's decided as follows.
   so does the calendar rewrapping.
 - A button that has nothing left to do is dimmed and announced that way, but keeps the focus. Enter
   on it does nothing, and Tab goes on from it.
+- The slider and the start button stay still whatever the verdict says, in windows down to 320 wide.
+  Where they're docked along the bottom, the verdict is above them and grows upward. A window under
+  500 high has no dock, so it follows the juggler only when the month is played.
 - Hints are free, and any month can be played at any time.
 - "My best list" is there just when the open month has a medal, so never in a lucky dip. It gives the
   list that's kept for that medal, which wins the month and earns that medal. Like any edit, that

@@ -25,6 +25,7 @@ main { position: relative; }
 }
 
 .dock { display: contents; }
+.playback { display: flex; flex-direction: column; gap: 0.4rem; }
 
 @media (width < 1240px) {
   .billing { position: static; padding: 0.25rem 1rem 0; background: var(--sky-top); }
@@ -37,22 +38,35 @@ main { position: relative; }
   .desk { grid-template-columns: 1fr 1fr; padding-inline: 1rem; }
 }
 
-/* The calendar is taller than the window here, so the controls stay along the bottom. */
+@media (width < 640px) {
+  .desk { grid-template-columns: minmax(0, 1fr); }
+}
+
+/* The calendar is taller than the window here, so the controls stay along the bottom. The verdict
+   goes above them, so that it can grow without moving them from under the player's finger. */
 @media (width < 1000px) and (height >= 500px) {
-  .app { --dock-height: 17rem; }
-  .app main { display: flex; flex-direction: column; }
+  .app { --dock-height: 17rem; display: flex; flex-direction: column; }
+  .app main { display: flex; flex: 1; flex-direction: column; }
   .desk { display: contents; }
+  .playback :global(.verdict) { order: -1; }
 
   .dock {
     position: sticky;
     bottom: 0;
     order: 1;
     display: grid;
-    grid-template-columns: repeat(auto-fit, minmax(min(19rem, 100%), 1fr));
+    grid-template-columns: repeat(2, minmax(0, 1fr));
     gap: 0.4rem 1.5rem;
+    align-items: end;
+    margin-top: auto;
     padding: 0.6rem 0.75rem;
     border-top: 1px solid var(--rule);
     background: var(--paper);
     box-shadow: 0 -0.4rem 1rem rgb(37 33 59 / 0.18);
   }
+}
+
+@media (width < 640px) and (height >= 500px) {
+  .dock { grid-template-columns: minmax(0, 1fr); }
+  .playback { display: contents; }
 }

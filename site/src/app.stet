@@ -48,7 +48,7 @@ view Show(current: Challenge) {
       <div class="desk">
         <div class="dock">
           <Throws game={@attempt}/>
-          <div><Controls game={@attempt}/><Verdict game={@attempt}/></div>
+          <div class="playback"><Controls game={@attempt}/><Verdict game={@attempt}/></div>
         </div>
         <Diary game={@attempt}/>
       </div>

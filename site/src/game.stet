@@ -28,6 +28,7 @@ pub helper game(given: Challenge) {
   pub var time = 0.0
   pub live today = @time.floor().to_int_clamped(0, 31)
   var is_playing = false
+  pub var was_moved_by_hand = false
 
   pub live phase: Phase = if @is_playing {
     :playing
@@ -71,10 +72,12 @@ pub helper game(given: Challenge) {
   pub fn play_or_pause() {
     if @phase == :over { @time = 0.0 }
     @is_playing = not @is_playing
+    @was_moved_by_hand = false
   }
 
   pub fn go_to(date: Int) {
     @is_playing = false
+    @was_moved_by_hand = true
     move_to(F64(date))
   }
 

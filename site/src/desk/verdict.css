@@ -1,4 +1,4 @@
-.verdict { display: grid; gap: 0.5rem; margin-top: 0.4rem; }
+.verdict { display: grid; gap: 0.5rem; }
 
 strong { font: 700 1.15rem / 1.25 var(--font-heading); }
 p { margin: 0.15rem 0 0; font-size: 0.92rem; line-height: 1.35; }
@@ -11,8 +11,9 @@ p { margin: 0.15rem 0 0; font-size: 0.92rem; line-height: 1.35; }
 .year-end { font-weight: 700; }
 
 @media (width < 640px) {
-  /* If this changed height, the buttons above it would move under the player's finger. */
+  /* Most verdicts fit this height, so the dock's edge seldom moves. */
   .verdict { grid-auto-flow: column; grid-template-columns: 1fr; align-items: start; min-height: 3.5rem; }
   strong, .won strong { font-size: 1rem; }
   p { margin: 0; font-size: 0.82rem; line-height: 1.25; }
+  .year-end { max-width: 8.5rem; }
 }

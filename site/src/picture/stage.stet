@@ -25,8 +25,11 @@ pub view Stage(game: game) {
   live rows = @current_layout.rows(@month.last_date)
   live juggler_row = game.today / @current_layout.columns
 
+  // A short window has no dock (see app.css), so a scroll there would take away the slider.
+  live may_scroll = @window_size.1 >= 500 or not game.was_moved_by_hand
+
   task follow_juggler {
-    run while game.phase != :planning and @current_layout != panorama
+    run while game.phase != :planning and @current_layout != panorama and @may_scroll
     restart on @juggler_row
 
     Window.scroll_into_view("row-{@rows[@juggler_row].first}")

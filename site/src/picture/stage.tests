@@ -36,6 +36,17 @@ test "on a phone, the window follows the juggler down the page" {
   expect today.y > 0.0 and today.y + today.height < dock.y
 }
 
+test "a short window follows the juggler as the month plays, up to its last catch" {
+  tab = open_tab("/")
+  tab.resize(320, 480)
+  write(tab, [10, 9])
+  tab.set_frame_rate(4)
+  tab.click("Start the month")
+  wait(5s)
+  today = tab.bounding_box(css(".page.today[data-date='11']"))
+  expect today.y > 0.0 and today.y + today.height < 480.0
+}
+
 test "a throw can be dragged into the next row" {
   tab = open_tab("/")
   tab.resize(500, 1400)
