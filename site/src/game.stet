@@ -15,6 +15,7 @@ pub helper game(given: Challenge) {
   pub live puzzle = given.puzzle
   pub live thing_count = @puzzle.arrivals.size
   pub live solution = solver.shortest_solution(@puzzle) else panic("every puzzle can be won")
+  pub live best = saved.best_of(given)
 
   // The list starts as one throw of the right average, which is never enough to win.
   pub var pattern = saved.draft_of(given)

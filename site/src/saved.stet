@@ -3,7 +3,7 @@ import json { Json }
 import storage
 import ./challenge { Challenge }
 import ./rules/calendar { Month }
-import ./rules/medals { Medal, better_of, medal_for }
+import ./rules/medals { Medal, better_of, list_for_medal, medal_for }
 import ./rules/pattern { Pattern }
 import ./rules/year
 
@@ -51,6 +51,12 @@ pub fn keep_draft(challenge: Challenge, pattern: Pattern) {
 }
 
 // Only the months of the year have medals.
+pub fn best_of(challenge: Challenge) -> Pattern? {
+  if challenge.dip is not none { return none }
+
+  list_for_medal(challenge.puzzle, @wins.value.patterns.get(challenge.id))
+}
+
 pub fn keep_win(challenge: Challenge, pattern: Pattern) {
   if challenge.dip is not none { return }
 

@@ -89,6 +89,21 @@ test "in any window, the controls stay still as a month goes wrong, and every ve
   }
 }
 
+test "a medal's button and a hint fit beside the average, and make the dock no taller" {
+  set_time_limit(120s)
+  (width, height, _) = each(windows.filter(window => window.2 is not none))
+  tab = crowded_december(width, height)
+  dock = tab.bounding_box(css(".dock"))
+  store(tab, "wins", [("december", as_saved([9, 7, 5, 3, 1]))])
+  tab.click("Hint")
+  expect tab.is_visible("My best list") and tab.bounding_box(css(".dock")) == dock
+  parts = tab.bounding_boxes(css(".balance, .hint > *, .best"))
+  for i, part in parts {
+    expect is_inside(part, tab.bounding_box(css(".throws")))
+    expect not parts[..i].any(other => other.overlaps(part))
+  }
+}
+
 test "in any window, the controls stay still at a win, and at the last win of the year" {
   set_time_limit(120s)
   (width, height, most_covered) = each(windows)

@@ -1,4 +1,4 @@
-.hint { display: flex; flex-wrap: wrap; align-items: center; gap: 0 0.5rem; margin-top: 0.4rem; }
+.hint { display: flex; flex-wrap: wrap; align-items: center; gap: 0 0.5rem; }
 
 button { border: 1px solid var(--rule); color: var(--ink); }
 p { margin: 0; font-size: 0.9rem; }
@@ -12,8 +12,23 @@ b {
   text-align: center;
 }
 
-@media (width < 640px) {
-  .hint { flex-flow: row-reverse nowrap; margin: 0; }
+@media (width < 1000px) {
+  .hint { flex-wrap: nowrap; }
   p { white-space: nowrap; }
   b { min-width: 1.1rem; }
+}
+
+@media (width < 640px) {
+  .hint { flex-direction: row-reverse; }
+}
+
+@media (width < 480px) {
+  .hint { gap: 0.3rem; }
+  p { font-size: 0.8rem; word-spacing: -0.12rem; }
+  b { min-width: 0.85rem; }
+}
+
+@media (width < 360px) {
+  button { padding-inline: 0.4rem; }
+  button :global(svg) { display: none; }
 }

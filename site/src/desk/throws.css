@@ -27,6 +27,9 @@ button { touch-action: manipulation; }
 .balance { margin: 0.5rem 0 0; color: var(--red); font-size: 0.9rem; }
 .balance.balanced { color: var(--green); }
 
+.aids { display: flex; justify-content: space-between; align-items: center; gap: 0.3rem; margin-top: 0.4rem; }
+.best { flex: none; padding-inline: 0.4rem; border: 1px solid var(--rule); color: var(--ink); }
+
 .height:focus-visible { outline: none; }
 .tile:has(.height:focus-visible) { outline: 3px solid var(--red); outline-offset: 1px; }
 
@@ -43,5 +46,13 @@ button { touch-action: manipulation; }
   .tile button { height: 1.6rem; }
   .height { font-size: 1.5rem; }
   .balance { display: flex; align-items: center; height: 2rem; margin: 0; font-size: 0.78rem; line-height: 1.15; }
+  .aids { margin: 0; }
   h3 { position: absolute; clip-path: inset(50%); }
+}
+
+/* The average, the hint and both buttons share a row, since another would cover the calendar. */
+@media (width < 480px) {
+  .throws { column-gap: 0.3rem; }
+  .best { width: 3.2rem; height: 2rem; padding: 0; font-size: 0.75rem; line-height: 1.1; white-space: normal; }
+  .throws:has(:global(.hint b)) .balance { font-size: 0.7rem; line-height: 1.05; }
 }

@@ -50,7 +50,18 @@ pub view Throws(game: game) {
     <p class="balance" class.balanced={wording.is_balanced(game.pattern, game.thing_count)}>
       {wording.balance(game.pattern, game.thing_count)}
     </p>
-    <Hint solution={game.solution}/>
+    <div class="aids">
+      <Hint solution={game.solution}/>
+      if game.best is some(best) {
+        <Button
+          class="best ghost small"
+          is_spent={game.pattern == best}
+          on.press={game.write(best, 0)}
+        >
+          "My best list"
+        </Button>
+      }
+    </div>
   </section>
 }
 

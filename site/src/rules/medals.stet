@@ -26,6 +26,20 @@ pub fn medal_for(puzzle: Puzzle, best: read Pattern?) -> Medal {
   if pattern.heights.size <= shortest.heights.size { :star } else { :tick }
 }
 
+// The list to give back to a player who asks for their best.
+pub fn list_for_medal(puzzle: Puzzle, best: read Pattern?) -> Pattern? {
+  claim (result is none) == (medal_for(puzzle, best) == :unearned)
+  claim if result is some(list) { best == list }
+
+  // A player is never handed a list that loses, or that earns less than their medal.
+  claim if result is some(list) {
+    play(puzzle, list).is_won() and medal_for(puzzle, list) == medal_for(puzzle, best)
+  }
+
+  pattern = try best
+  if play(puzzle, pattern).is_won() { pattern } else { none }
+}
+
 // Which list to remember after a win.
 pub fn better_of(puzzle: Puzzle, best: read Pattern?, winner: Pattern) -> Pattern {
   claim result == winner or best == result
