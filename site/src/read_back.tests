@@ -2,7 +2,7 @@
 import test_tabs { BrowserTab, becomes_true, css, open_blank_tab }
 import time as real_time
 import ./challenge { Challenge }
-import ./helpers { Silence, hands, numbers, spans, today, verdict }
+import ./helpers { Silence, as_saved, hands, numbers, spans, store, today, verdict }
 import ./model { Model, Throw }
 import ./rules/calendar { Month }
 import ./rules/lucky_dip { Difficulty, Ticket }
@@ -41,8 +41,7 @@ fn sit_down(source: Source, list: [Int], screen: Screen) -> Sitting {
   given = source.challenge()
   tab = open_blank_tab()
   tab.resize(screen.width, 800)
-  heights = list.map(height => "{height}").join(",")
-  tab.store(:local, "drafts", `{"patterns":{"` + given.id + `":{"heights":[` + heights + "]}}}")
+  store(tab, "drafts", [(given.id, as_saved(list))])
   tab.visit(source.address())
 
   // Each frame is then three quarters of a day.
@@ -70,6 +69,7 @@ fn Sitting.check_after(self, date: Int, frames: Int) {
 fn Sitting.check(self, time: F64) {
   date = time.to_int() else panic("a time is finite")
   @check_calendar(date)
+  @check_arrivals()
 
   row_count = (@model.puzzle.month.last_date + 1).ceil_div(@screen.columns)
   expect @tab.count(css(".strip")) == row_count
@@ -118,6 +118,23 @@ fn Sitting.check_calendar(self, date: Int) {
   is_over = date == @model.hands.size
   expect @tab.count(css(".verdict.won")) == Int(is_over and @model.is_won())
   expect @tab.count(css(".verdict.lost")) == Int(is_over and not @model.is_won())
+}
+
+// The sentence has to name the throws that the model has in the air from last month.
+fn Sitting.check_arrivals(self) {
+  weekdays = ["Monday", "Tuesday", "Wednesday", "Thursday", "Friday", "Saturday", "Sunday"]
+  aloft = @model.throws.filter(throw => throw.from < 1).sorted_by(throw => throw.to)
+  var sentence = "From last month:"
+  for i, throw in aloft {
+    noun: Text = if throw.thing == "ball" { "red ball" } else { throw.thing }
+    short = real_weekday(@model.puzzle.month, throw.to)
+    weekday = weekdays.first_where(name => name.starts_with(short)) else panic("not a weekday")
+    ending = ["st", "nd", "rd"].get(throw.to - 1) else "th"
+    mark = [".", " and"].get(aloft.size - 1 - i) else ","
+    sentence.add(" the {noun} on {weekday} the {throw.to}{ending}{mark}")
+  }
+
+  expect @tab.texts(css(".arrivals")) == [sentence]
 }
 
 // One row of the calendar.

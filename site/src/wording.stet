@@ -1,9 +1,9 @@
 // The sentences that the page builds from a puzzle or a run.
 import ./rules/calendar { Month }
 import ./rules/pattern { Pattern }
-import ./rules/puzzle { Appointment }
+import ./rules/puzzle { Appointment, Arrival, Puzzle }
 import ./rules/replay { status }
-import ./rules/run { Day, Run }
+import ./rules/run { Day, Run, play }
 import ./rules/solver
 
 pub fn ordinal(date: Int) -> Text {
@@ -23,6 +23,31 @@ fn day_name(month: Month, date: Int) -> Text { "{month.weekday(date).title} the 
 fn listed(items: [Text]) -> Text {
   if items.size < 2 { return items.join("") }
   "{items[..items.size - 1].join(", ")} and {items[items.size - 1]}"
+}
+
+fn arrivals_in_order(puzzle: Puzzle) -> List<Arrival> {
+  claim is_permutation(result, puzzle.arrivals)
+  claim every i in 1..result.size { result[i - 1].date <= result[i].date }
+
+  // Whatever the list, the player is never told of a landing that the run doesn't begin with.
+  claim every pattern: Pattern {
+    every arrival in result {
+      any flight in play(puzzle, pattern).days[0].sky {
+        flight.thing == arrival.thing and flight.lands == arrival.date
+      }
+    }
+  }
+
+  puzzle.arrivals.sorted_by(arrival => arrival.date)
+}
+
+// When each thing first comes down.
+pub fn arrivals(puzzle: Puzzle) -> Text {
+  landings = arrivals_in_order(puzzle).map(arrival => {
+    "the {arrival.thing.noun} on {day_name(puzzle.month, arrival.date)}"
+  })
+
+  "From last month: {listed(landings)}."
 }
 
 // Things only stay up, and hands only stay full, if the throws average the number of things.

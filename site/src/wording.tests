@@ -1,4 +1,3 @@
-import ./rules/run { play }
 import ./rules/year
 
 expect [1, 2, 3, 4, 11, 12, 13, 21, 22, 23, 30, 31].map(date => ordinal(date)).join(" ")
@@ -14,4 +13,10 @@ test "three things that come down together are all named" {
 test "an average that's only just off isn't rounded to look right" {
   expect balance(Pattern { heights: [4, 3, 3, 3, 3, 3, 3] }, 3).starts_with("Average 3.1: too high")
   expect balance(Pattern { heights: [2, 3, 3, 3, 3, 3, 3] }, 3).starts_with("Average 2.9: too low")
+}
+
+test "arrivals are told in order of date, however the puzzle lists them" {
+  late_first: List<Arrival> = [Arrival { thing: :boot, date: 12 }, Arrival { thing: :cat, date: 2 }]
+  expect arrivals(Puzzle { month: :may, arrivals: late_first, appointments: [] })
+    == "From last month: the cat on Sunday the 2nd and the boot on Wednesday the 12th."
 }

@@ -16,6 +16,8 @@ li + li { border-top: 1px dashed var(--rule); }
 [data-status=kept] .note { color: var(--green); }
 [data-status=missed] .note { color: var(--red); }
 
+.arrivals { margin: 0.5rem 0 0; font-size: 0.9rem; line-height: 1.35; }
+
 @media (width < 1240px) {
   .note { max-width: 5.2rem; }
 }

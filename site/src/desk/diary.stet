@@ -19,5 +19,6 @@ pub view Diary(game: game) {
         </li>
       }
     </ul>
+    <p class="arrivals">{wording.arrivals(game.puzzle)}</p>
   </section>
 }

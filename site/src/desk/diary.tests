@@ -1,5 +1,5 @@
 import test_tabs { BrowserTab, css, open_tab }
-import ../helpers { Silence, try_list, write }
+import ../helpers { Silence, try_list, verdict, write }
 import ../speaker { Speaker }
 
 with test_tabs, Speaker = Silence {}
@@ -35,4 +35,19 @@ test "it says why each appointment was missed" {
   try_list(tab, [4, 3])
   expect notes(tab) == ["Dropped everything", "Never reached", "Never reached"]
   expect tags(tab) == ["missed", "cut_off", "cut_off"]
+}
+
+test "a sentence says when the things first come down, and a run doesn't change it" {
+  tab = open_tab("/?month=april")
+  expect tab.is_visible(
+    "From last month: the umbrella on Thursday the 1st, the cat on Friday the 2nd"
+      + " and the melon on Sunday the 4th."
+  )
+
+  january = "From last month: the red ball on Friday the 1st, the melon on Saturday the 2nd"
+    + " and the teapot on Sunday the 3rd."
+  tab.click("January, not won yet")
+  expect tab.is_visible(january)
+  try_list(tab, [5, 1])
+  expect verdict(tab)[0] == "Double catch on Sunday the 3rd!" and tab.is_visible(january)
 }
