@@ -37,7 +37,7 @@ pub fn list_for_medal(puzzle: Puzzle, best: read Pattern?) -> Pattern? {
   }
 
   pattern = try best
-  if play(puzzle, pattern).is_won() { pattern } else { none }
+  if medal_for(puzzle, best) == :unearned { none } else { pattern }
 }
 
 // Which list to remember after a win.
