@@ -7,7 +7,8 @@ all month, and then watch what comes down when. Jugglers will know the notation 
 Set the list with the buttons, type it (`4` `2` Enter), or drag from a day to where its throw should
 land. Then start the month, and use the slider to look back through it. There are twelve months to
 win, with a star for using the shortest list, and a lucky dip that makes up more. A lucky month's
-address gives a friend the same puzzle. Your lists and stars are kept in your browser.
+address gives a friend the same puzzle. Your lists and stars are kept in your browser, and "My best
+list" brings back the one that won a month.
 
 It's written in Stet, whose pages are experimental, and it has only been tried in Chromium.
 
@@ -70,6 +71,10 @@ These hold for every puzzle and every list.
   a drag makes is only tested.
 - A month has a medal just when the list that's saved for it wins. After a win, the list that's
   chosen to keep is a winning one, and earns the better of the old medal and the new.
+- A list is chosen for "My best list" just when there's a medal. It's the saved one, it wins, and it
+  earns that medal. Leaving the button out of a lucky dip is only tested.
+- The sentence about last month is made from all the puzzle's arrivals and no others, in order of
+  date, and every run begins with those landings. Putting them into words is only tested.
 - The closing words are "Bravo!" or "A perfect month!" just when the run was won.
 - The list behind the hints wins. That's because the search plays each list before it offers it.
 - If any list wins then the search finds one, and no shorter list wins.
@@ -83,11 +88,13 @@ those functions or draws from their answers, nor a call that panics or never end
 ## What's only tested
 
 - All that the page draws, including turning days into coordinates, putting each arc in its rows and
-  keeping each thing inside the picture. read_back.tests compares the arcs, the things, the calendar
-  and the diary with a separate model. It tries every month, every height and each width of
-  calendar, and a sample of lucky dips, lists and moments, on and between days.
+  keeping each thing inside the picture. read_back.tests compares the arcs, the things, the calendar,
+  the diary and its sentence with a separate model. It tries every month, every height and each
+  width of calendar, and a sample of lucky dips, lists and moments, on and between days.
 - The page's other words, and its controls, saving and choice of notes. Page tests compare them with
   answers that were worked out by hand.
+- That an unreadable saved list costs no other, for 15 kinds of damage.
+- That the controls stay still and the verdict stays in sight, in 14 sizes of window.
 - That each of the twelve months, and 600 sampled lucky dips, can be won and has just one shortest
   solution. That making up a dip comes to an end is only tested too. All 300,000 dips passed that
   test in a run by hand, and none took more than 11 tries to make.
