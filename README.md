@@ -10,6 +10,9 @@ win, with a star for using the shortest list, and a lucky dip that makes up more
 address gives a friend the same puzzle. Your lists and stars are kept in your browser, and "My best
 list" brings back the one that won a month.
 
+"Make a month" sets a puzzle from your own diary. It says whether that can be juggled, and gives it
+an address to send to a friend.
+
 It's written in Stet, whose pages are experimental, and it has only been tried in Chromium.
 
     stet run --watch    # serves it at http://127.0.0.1:8080
@@ -45,14 +48,65 @@ The brief left the rest open, and it's decided as follows.
   Where they're docked along the bottom, the verdict is above them and grows upward. A window under
   500 high has no dock, so it follows the juggler only when the month is played.
 - Hints are free, and any month can be played at any time.
-- "My best list" is there just when the open month has a medal, so never in a lucky dip. It gives the
-  list that's kept for that medal, which wins the month and earns that medal. Like any edit, that
-  takes the month back to its start and is saved as the draft. If the editor already has that list,
-  nothing changes.
+- "My best list" is there just when the open month has a medal, so never in a lucky dip or a made
+  month. It gives the list that's kept for that medal, which wins the month and earns that medal.
+  Like any edit, that takes the month back to its start and is saved as the draft. If the editor
+  already has that list, nothing changes.
 - There's no general undo. A digit that's typed outside the list begins a new one, and if two tabs
   edit the same month, the later edit is the one that's kept.
 - A saved list that can't be read costs only its own puzzle's medal or draft, and the others outlast
   later saves. If nothing at all can be made out of the wins, or of the drafts, those start afresh.
+- Tags and their captions never overlap. A caption without room is cut short with "…".
+- No arc passes behind the month's title or its sentence, and the slider is at least 100 pixels long.
+
+## Making a month
+
+These must always hold.
+
+1. The maker says that a month can be juggled just when some list wins it, and nobody is ever given
+   a month to play that can't be won.
+2. When the maker blames an appointment, what it says is true, and each thing that it offers really
+   lets the diary be kept through that day.
+3. A made month's address gives back exactly the month that was made.
+
+The other rules are these.
+
+- "Make a month" opens the maker as it was left, or at first with a copy of January. "Change this
+  month", on any puzzle, replaces what's in it with a copy of that puzzle. If two tabs edit it, the
+  later edit is the one that's kept.
+- A month of 2027 has 2 to 6 different things, each first coming down on its own day from the 1st to
+  the 14th. It has 1 to 8 appointments, at most one a day. Each has a date in that month, one of its
+  things, and an occasion of 1 to 20 characters, not all spaces, which is shown just as typed.
+- A character is what a reader would count as one, so a flag or a letter with its accent is one. Any
+  kind of white space counts as a space.
+- The maker never drops, alters or reorders an entry. One that breaks a limit is marked with the
+  reason, and so are both of two that clash. There's no verdict until they're mended. A new
+  appointment has no occasion yet, so it starts out marked.
+- The verdict gives no list away. It says with how few numbers the month can be juggled, and how many
+  lists of that length win. Or else it blames the first landings, if no list catches one thing a day.
+  Or else it names the earliest appointment that can't be kept along with all the earlier ones, and
+  every thing that could be in hand then instead, in a run that catches one thing a day all month.
+- A made month plays by all the rules above, with its diary in order of date. Any shortest list earns
+  "A perfect month!". It has no medal, and keeps a draft of its own, which it shares only with the
+  same entries in another order. After a win it offers "Change this month".
+- An address whose month can't be read, breaks a limit or can't be juggled says so, offers the way
+  back to the calendar, and changes nothing that's saved. That includes `/?month=smarch`, and a
+  lucky dip whose `dip` or `ticket` is missing or wrong.
+
+### A made month's address
+
+    /?first=1-ball&first=2-melon&first=3-teapot&diary=5-ball-the+match&made=january
+
+| Parameter | Its value |
+|-|-|
+| `first`, for each thing | `DATE-THING`, which says when it first comes down |
+| `diary`, for each appointment | `DATE-THING-OCCASION` |
+| `made`, once | The month's name, in lower case |
+
+The things are `ball`, `melon`, `teapot`, `umbrella`, `cake`, `cat`, `trumpet`, `boot` and `piano`.
+An occasion is escaped as in any query, so `Tom & Jo` is `Tom+%26+Jo`. The parameters may come in any
+order, and others are ignored. The maker puts the month last, so that an address which was cut short
+in a message is refused, and isn't taken for a smaller puzzle. The maker itself is at `/?maker`.
 
 ## What's proved
 
