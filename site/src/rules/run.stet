@@ -120,6 +120,16 @@ pub fn Run.keeps(self, appointment: Appointment) -> Bool {
   @day(appointment.date)?.hand == :holding(appointment.thing)
 }
 
+// Whether the juggling itself works, whatever the diary asks for.
+pub fn Run.is_steady(self) -> Bool {
+  // Exactly one thing lands on each of the month's days.
+  claim result
+    == (@days.size == @puzzle.month.last_date
+      and every day in @days { day.sky.count(flight => flight.lands == day.date) == 1 })
+
+  @days.all(day => day.hand is :holding(_))
+}
+
 pub fn Run.is_won(self) -> Bool {
   // A month is won when exactly one thing lands on each of its days, and it's the one that's
   // needed.
@@ -128,6 +138,5 @@ pub fn Run.is_won(self) -> Bool {
       and (every day in @days { day.sky.count(flight => flight.lands == day.date) == 1 })
       and every appointment in @puzzle.appointments { @keeps(appointment) })
 
-  @days.all(day => day.hand is :holding(_))
-    and @puzzle.appointments.all(appointment => @keeps(appointment))
+  @is_steady() and @puzzle.appointments.all(appointment => @keeps(appointment))
 }

@@ -32,13 +32,13 @@ pub fn shortest_solution(puzzle: Puzzle) -> Pattern? {
 pub fn steady_patterns(arrivals: [Arrival], length: Int) -> List<Pattern> {
   claim every pattern in result { pattern.heights.size <= length }
 
-  // No list of this length that wins is missed, whatever the month and the diary.
+  // No such list is missed, whatever the month and the diary.
   claim every run: Run {
     if is_sought(run, arrivals, length) { result.has(run.pattern) }
   }
 
   free = free_dates(arrivals, length)
-  proof winners_fill(free, arrivals, length)
+  proof steady_runs_fill(free, arrivals, length)
   if free.size != length { return [] }
 
   aim_throws([], free)
@@ -102,7 +102,7 @@ pub proof fn winners_are_balanced(run: Run) {
 }
 
 spec fn is_sought(run: Run, arrivals: [Arrival], length: Int) -> Bool {
-  run.is_won() and run.puzzle.arrivals == arrivals and run.pattern.heights.size == length
+  run.is_steady() and run.puzzle.arrivals == arrivals and run.pattern.heights.size == length
 }
 
 // The date on which a day's throw comes down.

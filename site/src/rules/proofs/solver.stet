@@ -1,7 +1,7 @@
-// Why the search misses no list that wins.
+// Why the search misses no list that catches one thing a day.
 part of solver
 
-// First, what a won run is like, in terms of dates alone.
+// First, what a steady run is like, in terms of dates alone.
 
 // Which of the month's things comes down on a date.
 spec fn caught(run: Run, date: Int) -> Int {
@@ -10,7 +10,7 @@ spec fn caught(run: Run, date: Int) -> Int {
 }
 
 proof fn one_is_caught(run: Run, date: Int) {
-  require run.is_won(), 1 <= date <= run.days.size
+  require run.is_steady(), 1 <= date <= run.days.size
   claim 0 <= caught(run, date) < run.puzzle.arrivals.size
   claim every i, flight in run.days[date - 1].sky {
     (flight.lands == date) == (i == caught(run, date))
@@ -46,7 +46,7 @@ spec fn source(run: Run, date: Int) -> Int {
 }
 
 proof fn catch_has_source(run: Run, date: Int) {
-  require run.is_won(), 1 <= date <= 28
+  require run.is_steady(), 1 <= date <= 28
   claim source(run, date) < date
   claim if source(run, date) < 1 {
     is_arrival(run.puzzle.arrivals, date)
@@ -58,7 +58,7 @@ proof fn catch_has_source(run: Run, date: Int) {
 }
 
 proof fn throw_is_caught(run: Run, date: Int) {
-  require run.is_won(), 1 <= date, landing(run.pattern, date) <= 28
+  require run.is_steady(), 1 <= date, landing(run.pattern, date) <= 28
   claim source(run, landing(run.pattern, date)) == date
 
   stays_up(run, caught(run, date), date + 1, landing(run.pattern, date))
@@ -66,7 +66,7 @@ proof fn throw_is_caught(run: Run, date: Int) {
 }
 
 proof fn arrival_is_caught(run: Run, thing: Int) {
-  require run.is_won(), 0 <= thing < run.puzzle.arrivals.size
+  require run.is_steady(), 0 <= thing < run.puzzle.arrivals.size
 
   spec date = run.puzzle.arrivals[thing].date
   claim caught(run, date) == thing and source(run, date) < 1
@@ -74,7 +74,7 @@ proof fn arrival_is_caught(run: Run, thing: Int) {
   stays_up(run, thing, 1, date)
 }
 
-// Next, that the first pass through a winning list lands on the free dates, once on each.
+// Next, that the first pass through a steady list lands on the free dates, once on each.
 
 proof fn repeats(pattern: Pattern, date: Int) {
   claim landing(pattern, date + pattern.heights.size)
@@ -85,7 +85,7 @@ proof fn repeats(pattern: Pattern, date: Int) {
 proof fn landing_is_free(run: Run, date: Int) {
   spec length = run.pattern.heights.size
 
-  require run.is_won(), 1 <= date <= length
+  require run.is_steady(), 1 <= date <= length
 
   claim is_free(run.puzzle.arrivals, length, landing(run.pattern, date))
 
@@ -109,7 +109,7 @@ proof fn landing_is_free(run: Run, date: Int) {
 proof fn free_date_is_landed_on(run: Run, date: Int) {
   spec length = run.pattern.heights.size
 
-  require run.is_won(), is_free(run.puzzle.arrivals, length, date)
+  require run.is_steady(), is_free(run.puzzle.arrivals, length, date)
 
   claim 1 <= source(run, date) <= length and landing(run.pattern, source(run, date)) == date
 
@@ -126,7 +126,7 @@ proof fn free_date_is_landed_on(run: Run, date: Int) {
 }
 
 proof fn arrivals_differ(run: Run) {
-  require run.is_won()
+  require run.is_steady()
   claim run.puzzle.arrivals.all_distinct(arrival => arrival.date)
 
   prove every i, arrival in run.puzzle.arrivals { caught(run, arrival.date) == i } by {
@@ -134,10 +134,10 @@ proof fn arrivals_differ(run: Run) {
   }
 }
 
-proof fn winner_fills_free_dates(run: Run, free: [Int]) {
+proof fn steady_run_fills_free_dates(run: Run, free: [Int]) {
   spec length = run.pattern.heights.size
 
-  require run.is_won()
+  require run.is_steady()
   require are_the_free_dates(free, run.puzzle.arrivals, length)
 
   claim free.size == length and finishes(run.pattern, [], free)
@@ -161,12 +161,12 @@ proof fn winner_fills_free_dates(run: Run, free: [Int]) {
   pigeonhole(range_list(1, length + 1), date => landing(run.pattern, date), free)
 }
 
-proof fn winners_fill(free: [Int], arrivals: [Arrival], length: Int) {
+proof fn steady_runs_fill(free: [Int], arrivals: [Arrival], length: Int) {
   require are_the_free_dates(free, arrivals, length)
   claim every run: Run {
     if is_sought(run, arrivals, length) { free.size == length and finishes(run.pattern, [], free) }
   } by {
-    winner_fills_free_dates(run, free)
+    steady_run_fills_free_dates(run, free)
   }
 }
 
@@ -200,7 +200,7 @@ proof fn takes_next_throw(heights: [Height], free: [Int]) {
 // The average follows from adding up the dates that one pass fills, in two ways.
 
 proof fn arrival_is_needed(run: Run, thing: Int) {
-  require run.is_won(), 0 <= thing < run.puzzle.arrivals.size
+  require run.is_steady(), 0 <= thing < run.puzzle.arrivals.size
 
   spec length = run.pattern.heights.size
   spec date = run.puzzle.arrivals[thing].date
@@ -215,7 +215,7 @@ proof fn arrival_is_needed(run: Run, thing: Int) {
 }
 
 proof fn fills_needed_dates(run: Run) {
-  require run.is_won()
+  require run.is_steady()
 
   spec length = run.pattern.heights.size
   spec taken = run.puzzle.arrivals.map(arrival => arrival.date)
