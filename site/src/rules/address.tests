@@ -1,0 +1,59 @@
+import ./year
+
+const landings = "first=1-ball&first=2-melon&first=3-teapot"
+
+test "the README's address is written and read as it says" {
+  var puzzle = year.puzzle_for(:january)
+  puzzle.appointments.truncate(1)
+  expect write(puzzle) == "{landings}&diary=5-ball-the+match&made=january"
+  expect open(write(puzzle)) == puzzle
+  expect open("made=january&diary=5-ball-the%20match&from=a+friend&{landings}") == puzzle
+}
+
+test "any month comes back from its address, with its entries in their order" (puzzle: Puzzle) {
+  expect read_month(write(puzzle)) == puzzle
+}
+
+test "an occasion comes back just as it was typed" {
+  var puzzle = year.puzzle_for(:january)
+  puzzle.appointments[0].occasion =
+    each("Tom & Jo's <b>#1%", `a+b=c, "fête"; 🎂/?`, " - a  - ", "%41", "&made=may")
+  expect open(write(puzzle)) == puzzle
+}
+
+test "an address that's cut short anywhere is refused" {
+  whole = write(year.puzzle_for(:january))
+  for size in "first".size..whole.size {
+    expect is_for_made_month(whole.first_bytes(size))
+    expect open(whole.first_bytes(size)) fails :unreadable
+  }
+}
+
+test "nonsense in any part can't be read" {
+  query = each(
+    "made=smarch",
+    "made=may&made=may",
+    "first=1&made=may",
+    "first=one-ball&made=may",
+    "first=1-anvil&made=may",
+    "first=-1-ball&made=may",
+    "diary=5-ball&made=may",
+    "diary=99999999999999999999-ball-tea&made=may",
+    "diary=5-anvil-tea&made=may",
+  )
+
+  expect open("{landings}&diary=4-ball-tea&{query}") fails :unreadable
+}
+
+test "a month that breaks a limit or can't be juggled is refused with the reason" {
+  expect open("{landings}&first=15-cat&diary=4-ball-tea&made=may") fails :stray_landing(:cat, 15)
+  expect open("{landings}&diary=32-ball-tea&made=may") fails :stray_appointment(:may, 32)
+  expect open("{landings}&made=may") fails :outside_limits([:appointment_count(0)])
+  expect open("{landings}&diary=31-ball-tea&made=june") fails :outside_limits([
+    :not_in_month(:june, 31),
+  ])
+  expect open("first=1-cat&first=9-piano&diary=1-cat-tea&made=may") fails :not_juggled(
+    :blames_landings
+  )
+  expect open("{landings}&diary=2-ball-tea&made=may") fails :not_juggled(:blames_appointment(_, _))
+}
