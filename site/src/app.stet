@@ -1,4 +1,5 @@
 // Picks the puzzle that the address names, and lays out the page around it.
+import router
 import widgets/tooltips
 import ./challenge { Challenge }
 import ./desk/controls { Controls }
@@ -11,22 +12,37 @@ import ./masthead { Masthead }
 import ./picture/scenery { season_of }
 import ./picture/stage { Stage }
 import ./rules/calendar { Month }
-import ./rules/lucky_dip { Difficulty, Ticket }
+import ./rules/lucky_dip { Difficulty, Ticket, ticket_count }
 import ./saved
 import ./speaker { BrowserSpeaker, Speaker }
 
 with Speaker = BrowserSpeaker {}
 
+type Destination = puzzle(Challenge) | dead_end(reason: Text)
+
+// A parameter that can't be read is none, just as one that's left out is.
+fn is_in_address(parameter: Str) -> Bool { router.query(parameter) is not none }
+
 view Home(month: Month? = none, dip: Difficulty? = none, ticket: Ticket? = none) at "/" {
   // This is chosen once, or winning the month would snatch it away.
   var first_unwon = saved.unwon_month(:january) else Month.january
-  live current = if dip is some(difficulty) and ticket is some(number) {
-    challenge.of_ticket(difficulty, number)
+  live destination: Destination = if dip is some(difficulty) and ticket is some(number) {
+    :puzzle(challenge.of_ticket(difficulty, number))
+  } else if is_in_address("dip") or is_in_address("ticket") {
+    :dead_end(
+      "There's no such ticket in the lucky dip. A ticket is gentle, tricky or fiendish, and has a"
+        + " number from 0 to {ticket_count - 1}."
+    )
+  } else if month is none and is_in_address("month") {
+    :dead_end("The month in this address can't be read.")
   } else {
-    challenge.of_month(month else @first_unwon)
+    :puzzle(challenge.of_month(month else @first_unwon))
   }
 
-  <Show key={@current.id} current={@current}/>
+  match @destination {
+    :puzzle(current) => <Show key={current.id} current={current}/>
+    :dead_end(reason) => <DeadEnd reason={reason}/>
+  }
 }
 
 view Show(current: Challenge) {
@@ -57,10 +73,13 @@ view Show(current: Challenge) {
   </div>
 }
 
-view NotFound() at else {
+view NotFound() at else { <DeadEnd reason="There's no month at this address."/> }
+
+view DeadEnd(reason: Str) {
   <title>"Thrown Into Next Week"</title>
   <main class="flow narrow light">
     <h1>"That one never came down."</h1>
-    <p>"There's no month at this address. " <a href="/">"Back to the calendar"</a></p>
+    <p class="reason">{reason}</p>
+    <p><a href="/">"Back to the calendar"</a></p>
   </main>
 }

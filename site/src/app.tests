@@ -1,5 +1,5 @@
 import test_tabs { css, open_tab }
-import ./helpers { Silence, hands, spans }
+import ./helpers { Silence, hands, refusal, spans }
 
 with test_tabs, Speaker = Silence {}
 
@@ -19,6 +19,8 @@ test "a wrong address leads back to the calendar" {
   tab.click("Back to the calendar")
   expect tab.texts(css("h2")) == ["January"]
   tab.visit("/?month=smarch")
+  expect refusal(tab) == "The month in this address can't be read."
+  tab.click("Back to the calendar")
   expect tab.texts(css("h2")) == ["January"]
 }
 

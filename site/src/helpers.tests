@@ -57,6 +57,12 @@ pub fn today(tab: BrowserTab) -> Int {
 
 pub fn verdict(tab: BrowserTab) -> List<Text> { tab.texts(css(".report > *")) }
 
+// Why the page has no game to offer.
+pub fn refusal(tab: BrowserTab) -> Text {
+  expect tab.count(css(".stage, #play")) == 0 and tab.is_visible("Back to the calendar")
+  tab.texts(css(".reason")).join("")
+}
+
 // Writes a list, and goes straight to the end of its run.
 pub fn try_list(tab: BrowserTab, wanted: [Int]) {
   write(tab, wanted)
