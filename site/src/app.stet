@@ -8,9 +8,11 @@ import ./desk/throws { Throws }
 import ./desk/typing
 import ./desk/verdict { Verdict }
 import ./game
+import ./maker/reasons
 import ./masthead { Masthead }
 import ./picture/scenery { season_of }
 import ./picture/stage { Stage }
+import ./rules/address
 import ./rules/calendar { Month }
 import ./rules/lucky_dip { Difficulty, Ticket, ticket_count }
 import ./saved
@@ -23,10 +25,18 @@ type Destination = puzzle(Challenge) | dead_end(reason: Text)
 // A parameter that can't be read is none, just as one that's left out is.
 fn is_in_address(parameter: Str) -> Bool { router.query(parameter) is not none }
 
+live query = router.url.cut('#').0.cut('?').1 else ""
+
+fn made_month(query: Str) -> Destination {
+  :puzzle(challenge.of_address(query) catch refusal { return :dead_end(reasons.refused(refusal)) })
+}
+
 view Home(month: Month? = none, dip: Difficulty? = none, ticket: Ticket? = none) at "/" {
   // This is chosen once, or winning the month would snatch it away.
   var first_unwon = saved.unwon_month(:january) else Month.january
-  live destination: Destination = if dip is some(difficulty) and ticket is some(number) {
+  live destination: Destination = if address.is_for_made_month(@query) {
+    made_month(@query)
+  } else if dip is some(difficulty) and ticket is some(number) {
     :puzzle(challenge.of_ticket(difficulty, number))
   } else if is_in_address("dip") or is_in_address("ticket") {
     :dead_end(
@@ -34,7 +44,7 @@ view Home(month: Month? = none, dip: Difficulty? = none, ticket: Ticket? = none)
         + " number from 0 to {ticket_count - 1}."
     )
   } else if month is none and is_in_address("month") {
-    :dead_end("The month in this address can't be read.")
+    :dead_end(reasons.unreadable)
   } else {
     :puzzle(challenge.of_month(month else @first_unwon))
   }

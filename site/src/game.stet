@@ -11,13 +11,13 @@ const days_a_second = 3.0
 pub type Phase = planning | playing | paused | over
 
 pub helper game(given: Challenge) {
-  pub live dip = given.dip
+  pub live origin = given.origin
   pub live puzzle = given.puzzle
   pub live thing_count = @puzzle.arrivals.size
   pub live solution = solver.shortest_solution(@puzzle) else panic("every puzzle can be won")
   pub live best = saved.best_of(given)
 
-  // The list starts as one throw of the right average, which is never enough to win.
+  // The list starts as one throw of the right average, which only a made month can be won by.
   pub var pattern = saved.draft_of(given)
     else Pattern { heights: [Height(given.puzzle.arrivals.size)] }
 

@@ -52,13 +52,13 @@ pub fn keep_draft(challenge: Challenge, pattern: Pattern) {
 
 // Only the months of the year have medals.
 pub fn best_of(challenge: Challenge) -> Pattern? {
-  if challenge.dip is not none { return none }
+  if challenge.origin != :year { return none }
 
   list_for_medal(challenge.puzzle, @wins.value.patterns.get(challenge.id))
 }
 
 pub fn keep_win(challenge: Challenge, pattern: Pattern) {
-  if challenge.dip is not none { return }
+  if challenge.origin != :year { return }
 
   @wins.change(it => {
     it.patterns[challenge.id] = better_of(challenge.puzzle, it.patterns.get(challenge.id), pattern)

@@ -4,7 +4,7 @@ import ./rules/run { Run }
 import ./speaker { Note, Speaker }
 
 // A pentatonic scale in hertz, in which any order of notes sounds well.
-const scale = [523.25, 392.0, 659.25, 440.0, 587.33]
+const scale = [523.25, 392.0, 659.25, 440.0, 587.33, 783.99]
 const fanfare = [523.25, 659.25, 783.99, 1046.5]
 
 live muted = storage.slot("muted", false)

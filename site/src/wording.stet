@@ -7,23 +7,29 @@ import ./rules/run { Day, Run, play }
 import ./rules/solver
 
 pub fn ordinal(date: Int) -> Text {
-  ending = match date {
-    1 | 21 | 31 => "st"
-    2 | 22 => "nd"
-    3 | 23 => "rd"
+  ending = match date % 10 {
+    _ if date % 100 is 11..=13 => "th"
+    1 => "st"
+    2 => "nd"
+    3 => "rd"
     else => "th"
   }
 
   "{date}{ending}"
 }
 
-fn day_name(month: Month, date: Int) -> Text { "{month.weekday(date).title} the {ordinal(date)}" }
+pub fn day_name(month: Month, date: Int) -> Text {
+  "{month.weekday(date).title} the {ordinal(date)}"
+}
 
 // Such as "a, b and c".
-fn listed(items: [Text]) -> Text {
+pub fn listed(items: [Text], last_word: Str = "and") -> Text {
   if items.size < 2 { return items.join("") }
-  "{items[..items.size - 1].join(", ")} and {items[items.size - 1]}"
+  "{items[..items.size - 1].join(", ")} {last_word} {items[items.size - 1]}"
 }
+
+// The length of a list.
+pub fn numbers(count: Int) -> Text { count.with_noun("number", "numbers") }
 
 fn arrivals_in_order(puzzle: Puzzle) -> List<Arrival> {
   claim is_permutation(result, puzzle.arrivals)
@@ -121,7 +127,7 @@ pub fn final_report(run: Run, shortest: Int) -> Report {
   }
 
   if run.pattern.heights.size > shortest {
-    detail = "Every appointment kept. For the star, do it with {shortest} numbers."
+    detail = "Every appointment kept. For the star, do it with {numbers(shortest)}."
     return Report { headline: "Bravo!", detail }
   }
 
@@ -144,7 +150,7 @@ fn culprits(day: Day) -> Text {
 fn shortcomings(run: Run) -> Text {
   appointments = run.puzzle.appointments
   kept = appointments.count(appointment => run.keeps(appointment))
-  score = "You kept {kept} of {appointments.size} appointments"
+  score = "You kept {kept} of {appointments.size.with_noun("appointment", "appointments")}"
   empty_days = run.days.count(day => day.hand == :empty)
   if empty_days == 0 { return "{score}." }
 

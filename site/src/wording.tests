@@ -3,6 +3,8 @@ import ./rules/year
 expect [1, 2, 3, 4, 11, 12, 13, 21, 22, 23, 30, 31].map(date => ordinal(date)).join(" ")
   == "1st 2nd 3rd 4th 11th 12th 13th 21st 22nd 23rd 30th 31st"
 
+expect [0, 32, 41, 111].map(date => ordinal(date)).join(" ") == "0th 32nd 41st 111th"
+
 test "three things that come down together are all named" {
   crash = play(year.puzzle_for(:january), Pattern { heights: [3, 2, 1] })
   expect final_report(crash, 2).detail

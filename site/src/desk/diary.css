@@ -12,6 +12,7 @@ li + li { border-top: 1px dashed var(--rule); }
 
 .when { flex: none; width: 3.3rem; font-size: 0.85rem; font-weight: 700; }
 .what { flex: 1; font: 1rem / 1.1 var(--font-heading); }
+.what bdi { white-space: pre-wrap; overflow-wrap: anywhere; }
 .note { max-width: 8rem; color: var(--faded-ink); font-size: 0.8rem; font-weight: 700; text-align: end; }
 [data-status=kept] .note { color: var(--green); }
 [data-status=missed] .note { color: var(--red); }

@@ -8,13 +8,15 @@ pub view Diary(game: game) {
   <section class="appointments" aria-labelledby="diary-title">
     <h3 id="diary-title">"The diary " <small>"what has to be in hand, and when"</small></h3>
     <ul class="diary">
-      for appointment in game.puzzle.appointments {
+      for appointment in game.puzzle.diary() {
         <li data-status={status(game.run, appointment, game.today).name}>
           <span class="when">
             "{game.puzzle.month.weekday(appointment.date).short} {appointment.date}"
           </span>
           <ThingIcon thing={appointment.thing}/>
-          <span class="what">"The {appointment.thing.noun} for {appointment.occasion}"</span>
+          <span class="what">
+            "The {appointment.thing.noun} for " <bdi>{appointment.occasion}</bdi>
+          </span>
           <span class="note">{wording.appointment_note(game.run, appointment, game.today)}</span>
         </li>
       }

@@ -9,7 +9,7 @@ pub view Verdict(game: game) {
   live shortest = game.solution.heights.size
   live goal = Report {
     headline: "Catch one thing a day, and keep the diary.",
-    detail: "Each day's catch goes back up for the next number in your list. It can be done with {@shortest} numbers.",
+    detail: "Each day's catch goes back up for the next number in your list. It can be done with {wording.numbers(@shortest)}.",
   }
 
   // The words hold still while the month plays, since a screen reader says each change.
@@ -30,11 +30,12 @@ pub view Verdict(game: game) {
 }
 
 view Onward(game: game) {
-  if game.dip is some(difficulty) {
+  if game.origin is :dip(difficulty) {
     <button class="onward" on.click={draw_ticket(difficulty)}>
       "Draw another"
       <Icon name={icons.dices}/>
     </button>
+  } else if game.origin == :made {
   } else if saved.unwon_month(game.puzzle.month) is some(month) {
     <a class="button onward" href="/?month={month.name}">
       "On to {month.title}"

@@ -10,7 +10,7 @@ pub type Refusal =
   | stray_landing(Thing, date: Int)
   | stray_appointment(Month, date: Int)
   | outside_limits(List<Fault>)
-  | not_juggled(Judgment)
+  | not_juggled(Puzzle, Judgment)
 
 // The month comes last, so that an address which is cut short isn't taken for a smaller puzzle.
 pub fn write(puzzle: Puzzle) -> Text {
@@ -38,7 +38,7 @@ pub fn open(query: Str) -> Puzzle fails Refusal {
   faults = limits.faults(puzzle)
   if not faults.is_empty() { fail :outside_limits(faults) }
   judgment = judge(puzzle)
-  if judgment is not :juggled(_, _) { fail :not_juggled(judgment) }
+  if judgment is not :juggled(_, _) { fail :not_juggled(puzzle, judgment) }
   puzzle
 }
 

@@ -52,8 +52,8 @@ test "a month that breaks a limit or can't be juggled is refused with the reason
   expect open("{landings}&diary=31-ball-tea&made=june") fails :outside_limits([
     :not_in_month(:june, 31),
   ])
-  expect open("first=1-cat&first=9-piano&diary=1-cat-tea&made=may") fails :not_juggled(
-    :blames_landings
-  )
-  expect open("{landings}&diary=2-ball-tea&made=may") fails :not_juggled(:blames_appointment(_, _))
+  late_piano = "first=1-cat&first=9-piano&diary=1-cat-tea&made=may"
+  expect open(late_piano) fails :not_juggled(_, :blames_landings)
+  early_ball = "{landings}&diary=2-ball-tea&made=may"
+  expect open(early_ball) fails :not_juggled(_, :blames_appointment(_, _))
 }

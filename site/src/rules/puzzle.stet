@@ -25,3 +25,11 @@ pub data Arrival { thing: Thing, date: ArrivalDate }
 pub data Appointment { key date: Date, thing: Thing, occasion: Text }
 
 pub data Puzzle { month: Month, arrivals: List<Arrival>, appointments: List<Appointment> }
+
+// A player may enter a month's appointments in any order.
+pub fn Puzzle.diary(self) -> List<Appointment> {
+  claim is_permutation(result, @appointments)
+  claim every i in 1..result.size { result[i - 1].date <= result[i].date }
+
+  @appointments.sorted_by(appointment => appointment.date)
+}
