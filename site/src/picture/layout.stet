@@ -52,6 +52,22 @@ pub fn Row.crosses(self, from: Int, to: Int) -> Bool {
   from <= @last() and to >= @first
 }
 
+// How far a caption may reach from the middle of its day, in half days.
+pub data Room { before: Int, after: Int }
+
+// A caption may go halfway to the next tag, or else to the row's edge. It's centered under its own
+// tag, unless that would leave it no wider than the tag.
+pub fn Row.caption_room(self, date: Date, tagged: [Date]) -> Room {
+  var before = 2 * (date - @first) + 1, after = 2 * (@last() - date) + 1
+  for other in tagged {
+    if @first <= other < date { before = min(before, date - other) }
+    if date < other <= @last() { after = min(after, other - date) }
+  }
+
+  reach = min(before, after)
+  if reach == 1 { Room { before, after } } else { Room { before: reach, after: reach } }
+}
+
 // The date at some fraction of the row's width and height. A drag may go on into another row.
 pub fn Row.date_at(self, across: F64, down: F64) -> Int {
   column = (across * F64(@layout.columns)).floor().to_int_clamped(0, @layout.columns - 1)

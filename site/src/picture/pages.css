@@ -12,11 +12,13 @@ text { text-anchor: middle; fill: var(--ink); }
 .expected { opacity: 0.5; }
 
 .label { fill: #f6dfa4; stroke: #b98f35; stroke-width: 1.2; stroke-linejoin: round; }
-.occasion { font: italic 13px var(--font-heading); }
 
-/* At the edge of a row, a centered caption would be cut off. */
-.at-start { text-anchor: start; translate: -16px; }
-.at-end { text-anchor: end; translate: 16px; }
+.caption { display: flex; justify-content: center; color: var(--ink); font: italic 13px / 18px var(--font-heading); }
+.at-start { justify-content: start; }
+.at-end { justify-content: end; }
+
+/* The padding is for italics, which lean out of their box. */
+.occasion { overflow: hidden; padding-inline: 1px; text-overflow: ellipsis; white-space: pre; }
 
 .stamp circle { stroke: var(--paper); stroke-width: 1.5; }
 .stamp path { fill: none; stroke: white; stroke-width: 2.2; stroke-linecap: round; stroke-linejoin: round; }

@@ -2,7 +2,7 @@
 import ../game { game }
 import ../rules/puzzle { Appointment }
 import ../rules/replay { Status, hand_on }
-import ./layout { Row, ground, page_height, x_of }
+import ./layout { Row, day_width, ground, page_height, x_of }
 import ./things { Drawing }
 
 pub view DayPage(game: game, date: Int) {
@@ -36,7 +36,13 @@ pub view DayPage(game: game, date: Int) {
   </g>
 }
 
-pub view Tag(row: Row, appointment: Appointment, status: Status) {
+// This keeps two captions from running into each other.
+const caption_margin = 3.0
+
+// `diary` has the appointments that share the calendar with this one.
+pub view Tag(row: Row, appointment: Appointment, diary: [Appointment], status: Status) {
+  live room = row.caption_room(appointment.date, diary.map(each => each.date))
+
   <g
     class="tag"
     data-status={status.name}
@@ -45,16 +51,23 @@ pub view Tag(row: Row, appointment: Appointment, status: Status) {
   >
     <path class="label" d="M 0 1 l 17 11 v 26 q 0 4 -4 4 h -26 q -4 0 -4 -4 v -26 z"/>
     <g transform="translate(0 25)"><Drawing thing={appointment.thing} scale={0.85}/></g>
-    <text
-      class="occasion"
-      class.at-start={appointment.date == row.first}
-      class.at-end={appointment.date == row.last()}
-      y="55"
+    // The caption is HTML, since only the browser knows how much of it will fit.
+    <foreignObject
+      x={caption_margin - F64(@room.before) * day_width / 2.0}
+      y="42"
+      width={F64(@room.before + @room.after) * day_width / 2.0 - 2.0 * caption_margin}
+      height="18"
     >
-      {appointment.occasion}
-    </text>
+      <div
+        class="caption"
+        class.at-start={@room.before < @room.after}
+        class.at-end={@room.before > @room.after}
+      >
+        <span class="occasion">{appointment.occasion}</span>
+      </div>
+    </foreignObject>
     if status is :kept | :missed {
-      <g transform="translate(16 11)">
+      <g transform="translate(13 11)">
         <g class="stamp">
           <circle r="8.5"/>
           if status == :kept {

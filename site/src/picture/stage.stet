@@ -70,6 +70,7 @@ view StageRow(game: game, aim: aiming, row: Row) {
         <Tag
           row={row}
           appointment={appointment}
+          diary={game.puzzle.appointments}
           status={status(game.run, appointment, game.today)}
         />
       }
