@@ -8,6 +8,7 @@ import ./desk/throws { Throws }
 import ./desk/typing
 import ./desk/verdict { Verdict }
 import ./game
+import ./maker/maker { Maker }
 import ./maker/reasons
 import ./masthead { Masthead }
 import ./picture/scenery { season_of }
@@ -20,7 +21,7 @@ import ./speaker { BrowserSpeaker, Speaker }
 
 with Speaker = BrowserSpeaker {}
 
-type Destination = puzzle(Challenge) | dead_end(reason: Text)
+type Destination = puzzle(Challenge) | maker | dead_end(reason: Text)
 
 // A parameter that can't be read is none, just as one that's left out is.
 fn is_in_address(parameter: Str) -> Bool { router.query(parameter) is not none }
@@ -36,6 +37,8 @@ view Home(month: Month? = none, dip: Difficulty? = none, ticket: Ticket? = none)
   var first_unwon = saved.unwon_month(:january) else Month.january
   live destination: Destination = if address.is_for_made_month(@query) {
     made_month(@query)
+  } else if is_in_address("maker") {
+    :maker
   } else if dip is some(difficulty) and ticket is some(number) {
     :puzzle(challenge.of_ticket(difficulty, number))
   } else if is_in_address("dip") or is_in_address("ticket") {
@@ -51,6 +54,7 @@ view Home(month: Month? = none, dip: Difficulty? = none, ticket: Ticket? = none)
 
   match @destination {
     :puzzle(current) => <Show key={current.id} current={current}/>
+    :maker => <Make/>
     :dead_end(reason) => <DeadEnd reason={reason}/>
   }
 }
@@ -58,26 +62,52 @@ view Home(month: Month? = none, dip: Difficulty? = none, ticket: Ticket? = none)
 view Show(current: Challenge) {
   live attempt = game.game(current)
 
-  <title>"{current.title} · Thrown Into Next Week"</title>
-  <div
-    class="app light"
-    data-season={season_of(current.puzzle.month).name}
+  <Frame
+    heading={current.title}
+    introduction={current.introduction}
+    month={current.puzzle.month}
+    current={current.id}
     on.keydown={typing.press_key_elsewhere(@attempt, event)}
   >
+    <Stage game={@attempt}/>
+    <div class="desk">
+      <div class="dock">
+        <Throws game={@attempt}/>
+        <div class="playback"><Controls game={@attempt}/><Verdict game={@attempt}/></div>
+      </div>
+      <Diary game={@attempt}/>
+    </div>
+  </Frame>
+}
+
+view Make() {
+  <Frame
+    heading="Make a month"
+    introduction="Write your own diary, and see whether it can be juggled."
+    month={saved.in_maker.month}
+    current={none}
+  >
+    <Maker puzzle={saved.in_maker} on.change={saved.put_in_maker(value)}/>
+  </Frame>
+}
+
+view Frame(
+  heading: Str,
+  introduction: Str,
+  month: Month,
+  current: Text?,
+  children: view(),
+  ...div,
+) {
+  <title>"{heading} · Thrown Into Next Week"</title>
+  <div class="app light" data-season={season_of(month).name} ...>
     <Masthead current={current}/>
     <main>
       <hgroup class="billing">
-        <h2>{current.title}</h2>
-        <p>{current.introduction}</p>
+        <h2>{heading}</h2>
+        <p>{introduction}</p>
       </hgroup>
-      <Stage game={@attempt}/>
-      <div class="desk">
-        <div class="dock">
-          <Throws game={@attempt}/>
-          <div class="playback"><Controls game={@attempt}/><Verdict game={@attempt}/></div>
-        </div>
-        <Diary game={@attempt}/>
-      </div>
+      children()
     </main>
     <tooltips.Tooltips/>
   </div>

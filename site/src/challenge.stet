@@ -8,13 +8,7 @@ import ./rules/year
 pub type Origin = year | dip(Difficulty) | made
 
 // `id` is what its lists are saved under.
-pub data Challenge {
-  id: Text,
-  title: Text,
-  introduction: Text,
-  puzzle: Puzzle,
-  origin: Origin,
-}
+pub data Challenge { id: Text, title: Text, introduction: Text, puzzle: Puzzle, origin: Origin }
 
 pub fn of_month(month: Month) -> Challenge {
   Challenge {

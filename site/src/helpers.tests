@@ -14,12 +14,15 @@ pub Silence is Speaker {
 pub const three_things = "first=1-ball&first=2-melon&first=3-teapot"
 
 // January's own diary, likewise.
-pub const january_diary = "diary=5-ball-the+match&diary=10-melon-Sunday+lunch&diary=19-teapot-the+vicar"
+pub const january_diary =
+  "diary=5-ball-the+match&diary=10-melon-Sunday+lunch&diary=19-teapot-the+vicar"
 
 // The fullest month that can be made, with the same occasion for each appointment.
 pub fn full_december(occasion: Str) -> Text {
   things = ["1-trumpet", "2-piano", "3-cat", "4-boot", "5-cake", "6-ball"]
-  diary = ["9-boot", "13-piano", "17-piano", "23-cake", "24-boot", "25-cat", "26-piano", "31-trumpet"]
+  diary = [
+    "9-boot", "13-piano", "17-piano", "23-cake", "24-boot", "25-cat", "26-piano", "31-trumpet",
+  ]
   params = things.map(each => "first={each}") + diary.map(each => "diary={each}-{occasion}")
   "/?{params.join("&")}&made=december"
 }

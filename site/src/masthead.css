@@ -53,10 +53,12 @@ nav a[aria-current] { background: var(--starlight); color: var(--ink); font-weig
   border-radius: 0.5rem;
   color: inherit;
   font-size: 0.9rem;
+  text-decoration: none;
   white-space: nowrap;
 }
 
 .tools .plain:hover { background: rgb(255 255 255 / 0.14); }
+.tools .plain[aria-current] { background: var(--starlight); color: var(--ink); }
 
 @media (width < 1280px) {
   .tools :global(.words) { position: absolute; clip-path: inset(50%); width: 1px; overflow: hidden; }
@@ -71,7 +73,13 @@ nav a[aria-current] { background: var(--starlight); color: var(--ink); font-weig
 @media (width < 640px) {
   .masthead { column-gap: 0; }
   h1 { font-size: 1.1rem; }
+  .tools { gap: 0; }
   nav { display: grid; grid-template-columns: repeat(6, 1fr); }
   nav a { padding-block: 0.2rem; }
   .medal { top: 0; right: 0; }
+}
+
+@media (width < 360px) {
+  h1 { font-size: 1rem; }
+  .tools .plain { padding-inline: 0.45rem; }
 }

@@ -1,24 +1,28 @@
 // The page's name, and a link to each month.
 import icons { Icon }
-import ./challenge { Challenge }
 import ./dip { DipMenu }
 import ./help { Help }
 import ./rules/calendar { Month }
 import ./saved
 import ./sound
 
-pub view Masthead(current: Challenge) {
+// `current` is the id of the challenge that's open, or none in the maker.
+pub view Masthead(current: Text?) {
   var shows_help = false
 
   <header class="masthead">
     <h1>"Thrown Into Next Week"</h1>
     <nav aria-label="Months">
       for month in Month.all {
-        <MonthLink month={month} is_current={current.id == month.name}/>
+        <MonthLink month={month} is_current={current == month.name}/>
       }
     </nav>
     <div class="tools">
       <DipMenu class="plain"/>
+      <a class="plain" href="/?maker" aria-current={if current is none { "page" }}>
+        <Icon name={icons.calendar_plus}/>
+        <span class="words">"Make a month"</span>
+      </a>
       <button class="plain" on.click={@shows_help = true}>
         <Icon name={icons.circle_question_mark}/>
         <span class="words">"How to play"</span>

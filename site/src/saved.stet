@@ -5,6 +5,7 @@ import ./challenge { Challenge }
 import ./rules/calendar { Month }
 import ./rules/medals { Medal, better_of, list_for_medal, medal_for }
 import ./rules/pattern { Pattern }
+import ./rules/puzzle { Puzzle }
 import ./rules/year
 
 // A list for each challenge, by its id.
@@ -30,6 +31,13 @@ fn salvage(text: Str) -> Lists? {
 
 live drafts = storage.slot("drafts", Lists {}, from_text: read_lists)
 live wins = storage.slot("wins", Lists {}, from_text: read_lists)
+
+live maker = storage.slot("maker", year.puzzle_for(:january))
+
+// What's in the maker, which needn't be within the limits.
+pub live in_maker = @maker.value
+
+pub fn put_in_maker(puzzle: Puzzle) { @maker.set(puzzle) }
 
 live medals = Month.all.map(month => {
   medal_for(year.puzzle_for(month), @wins.value.patterns.get(month.name))

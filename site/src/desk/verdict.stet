@@ -35,8 +35,7 @@ view Onward(game: game) {
       "Draw another"
       <Icon name={icons.dices}/>
     </button>
-  } else if game.origin == :made {
-  } else if saved.unwon_month(game.puzzle.month) is some(month) {
+  } else if game.origin == :made {} else if saved.unwon_month(game.puzzle.month) is some(month) {
     <a class="button onward" href="/?month={month.name}">
       "On to {month.title}"
       <Icon name={icons.arrow_right}/>

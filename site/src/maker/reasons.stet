@@ -52,8 +52,7 @@ fn explain(fault: Fault) -> Text {
     :shared_date(date) => "There's more than one appointment on the {ordinal(date)}."
     :missing_thing(thing) => "The {thing.noun} isn't one of this month's things."
     :blank_occasion(date) => "The appointment on the {ordinal(date)} needs an occasion."
-    :long_occasion(date, length) =>
-      "The occasion on the {ordinal(date)} has {length} characters, and {longest_occasion} is the most."
+    :long_occasion(date, length) => "The occasion on the {ordinal(date)} has {length} characters, and {longest_occasion} is the most."
   }
 }
 
@@ -65,9 +64,8 @@ pub fn refused(refusal: Refusal) -> Text {
   breaks_a_limit = "The month in this address breaks a limit."
   match refusal {
     :unreadable => unreadable
-    :stray_landing(thing, date) =>
-      "{breaks_a_limit} The {thing.noun} first comes down on the {ordinal(date)}, but that has to be"
-        + " from the 1st to the {ordinal(highest_throw)}."
+    :stray_landing(thing, date) => "{breaks_a_limit} The {thing.noun} first comes down on the {ordinal(date)}, but that has to be"
+      + " from the 1st to the {ordinal(highest_throw)}."
     :stray_appointment(month, date) => "{breaks_a_limit} {no_such_date(month, date)}"
     :outside_limits(faults) => "{breaks_a_limit} {at_fault(faults)}"
     :not_juggled(puzzle, judgment) => {

@@ -1,4 +1,5 @@
 // The months of 2027, which is the year that the juggler works.
+import json { Json }
 
 pub table Weekday | title: Str  | short: Str {
   monday          | "Monday"    | "Mon"
@@ -27,6 +28,8 @@ pub table Month | title: Str  | last_date: Date | first_weekday: Weekday {
   november      | "November"  | 30              | :monday
   december      | "December"  | 31              | :wednesday
 }
+
+Month is Json
 
 pub fn Month.weekday(self, date: Int) -> Weekday {
   Weekday.all[(Int(@first_weekday) + date - 1).floor_mod(7)]

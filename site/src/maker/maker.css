@@ -1,0 +1,46 @@
+.maker {
+  display: grid;
+  grid-template-columns: minmax(0, 1.15fr) minmax(0, 1.7fr) minmax(0, 1.05fr);
+  gap: 1rem 2rem;
+  align-items: start;
+  width: 100%;
+  max-width: 84rem;
+  margin-inline: auto;
+  padding: 0.75rem 2.5rem 2rem;
+}
+
+.opening { display: grid; gap: 0.9rem; }
+label { display: flex; align-items: center; gap: 0.75rem; font: 700 1.2rem var(--font-heading); white-space: nowrap; }
+select { flex: 1; min-width: 0; background-color: var(--sheet); font-family: var(--font-sans); font-weight: 400; }
+
+.ruling {
+  position: sticky;
+  top: 0.75rem;
+  display: grid;
+  gap: 0.6rem;
+  padding: 0.9rem 1rem;
+  border: 1px solid var(--rule);
+  border-radius: 0.7rem;
+  background: var(--sheet);
+}
+
+strong { font: 700 1.15rem / 1.25 var(--font-heading); }
+p { margin: 0.15rem 0 0; font-size: 0.92rem; line-height: 1.35; }
+.good strong { color: var(--green); }
+.bad strong { color: var(--red); }
+.offers { display: flex; flex-wrap: wrap; gap: 0.5rem; }
+
+@media (width < 1160px) {
+  .maker { grid-template-columns: minmax(0, 1fr) minmax(0, 1.5fr); column-gap: 1.25rem; padding: 0.75rem 0.75rem 0; }
+  .ruling { position: static; grid-column: 1 / -1; margin-inline: -0.75rem; padding: 0.6rem 0.75rem; border-width: 1px 0 0; border-radius: 0; }
+}
+
+/* The verdict stays along the bottom, and a field that takes the focus scrolls clear of it. */
+@media (width < 1160px) and (height >= 500px) {
+  .ruling { position: sticky; inset: auto auto 0; box-shadow: 0 -0.4rem 1rem rgb(37 33 59 / 0.18); }
+  :global(:root):has(.maker) { scroll-padding-bottom: 12rem; }
+}
+
+@media (width < 640px) {
+  .maker { grid-template-columns: minmax(0, 1fr); }
+}

@@ -1,0 +1,56 @@
+// The page on which a player makes a month.
+import icons { Icon }
+import ../rules/address
+import ../rules/calendar { Month }
+import ../rules/judge { judge }
+import ../rules/limits
+import ../rules/puzzle { Puzzle }
+import ../wording { Report }
+import ./entries { Appointments, Landings }
+import ./reasons
+
+pub view Maker(puzzle: Puzzle, on.change: Puzzle) {
+  <div class="maker">
+    <div class="opening">
+      <label>
+        "The month"
+        <select value={puzzle.month} on.change={on.change(Puzzle { ..puzzle, month: value })}>
+          for month in Month.all { <option value={month.name}>"{month.title} 2027"</option> }
+        </select>
+      </label>
+      <Landings puzzle={puzzle} on.change={on.change(Puzzle { ..puzzle, arrivals: value })}/>
+    </div>
+    <Appointments puzzle={puzzle} on.change={on.change(Puzzle { ..puzzle, appointments: value })}/>
+    <Ruling puzzle={puzzle}/>
+  </div>
+}
+
+view Ruling(puzzle: Puzzle) {
+  live faults = limits.faults(puzzle)
+  live judgment = if @faults.is_empty() { some(judge(puzzle)) } else { none }
+  live can_be_played = @judgment is some(:juggled(_, _))
+  live report = @judgment.map(judgment => reasons.judged(puzzle, judgment))
+    else Report { headline: "Mend what's marked first.", detail: reasons.at_fault(@faults[..1]) }
+
+  <div
+    class="ruling"
+    class.good={@can_be_played}
+    class.bad={@judgment is not none and not @can_be_played}
+  >
+    <div class="report" role="status">
+      <strong>{@report.headline}</strong>
+      <p>{@report.detail}</p>
+    </div>
+    if @can_be_played {
+      <div class="offers">
+        <a class="button primary" href={link_to(puzzle)}>
+          <Icon name={icons.play}/>"Play this month"
+        </a>
+      </div>
+    }
+  </div>
+}
+
+fn link_to(puzzle: Puzzle) -> Href {
+  Href.on_this_site("/?{address.write(puzzle)}") else panic("a query has no odd characters")
+}
