@@ -1,15 +1,7 @@
 .app { min-height: 100dvh; background: var(--paper); }
 
-main { position: relative; }
-
-/* The month's name hangs in the sky, where only the very highest throws reach it. */
-.billing {
-  position: absolute;
-  inset: 0 0 auto;
-  text-align: center;
-  color: var(--starlight);
-  pointer-events: none;
-}
+/* The month's name has a band of sky to itself, above the highest throws. */
+.billing { padding: 0.25rem 1rem; background: var(--sky-top); color: var(--starlight); text-align: center; }
 
 .billing h2 { margin: 0; font-size: 2.4rem; line-height: 1.15; color: inherit; }
 .billing p { margin: 0; font: italic 1.05rem var(--font-heading); color: inherit; }
@@ -27,8 +19,11 @@ main { position: relative; }
 .dock { display: contents; }
 .playback { display: flex; flex-direction: column; gap: 0.4rem; }
 
+@media (width >= 1240px) {
+  .billing { display: flex; flex-wrap: wrap; justify-content: center; align-items: baseline; gap: 0 1.25rem; padding-top: 0; }
+}
+
 @media (width < 1240px) {
-  .billing { position: static; padding: 0.25rem 1rem 0; background: var(--sky-top); }
   .desk { grid-template-columns: minmax(0, 1fr) minmax(0, 0.9fr) minmax(0, 1.15fr); column-gap: 1.25rem; padding-inline: 1.25rem; }
 }
 

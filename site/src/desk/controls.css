@@ -11,3 +11,11 @@ input { grid-column: 1 / -1; width: 100%; margin: 0; }
   .primary { font-size: 1.05rem; }
   input { grid-column: auto; min-width: 0; }
 }
+
+/* The buttons give up some room, to leave the slider at least 100 pixels. */
+@media (width < 390px) {
+  .controls { grid-template-columns: 8.2rem auto 1fr; column-gap: 0.4rem; }
+  .primary { padding-inline: 0; font-size: 1rem; }
+  .primary :global(svg) { display: none; }
+  .skip { width: 2.6rem; }
+}

@@ -121,3 +121,15 @@ test "in any window, the controls stay still at a win, and at the last win of th
   watched.check("A perfect month!")
   expect tab.is_visible("That's the whole year juggled, with 12 of 12 stars.")
 }
+
+test "the slider is at least 100 pixels long, and the start button's words still fit" {
+  set_time_limit(120s)
+  tab = crowded_december(320, 740)
+  for height in [740, 480] {
+    for width in [320, 360, 389, 390, 640] {
+      tab.resize(width, height)
+      expect tab.bounding_box("Day of the month").width >= 100.0
+      expect not tab.overflows_horizontally(css("#play"))
+    }
+  }
+}

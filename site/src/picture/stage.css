@@ -8,7 +8,7 @@
 svg {
   display: block;
   width: 100%;
-  max-width: clamp(1100px, (100dvh - 290px) * 2.87, 1900px);
+  max-width: clamp(1100px, (100dvh - 338px) * 2.87, 1900px);
   margin-inline: auto;
   overflow: visible;
   user-select: none;

@@ -53,3 +53,18 @@ test "a throw can be dragged into the next row" {
   tab.drag(css(".page[data-date='9'] .date"), css(".page[data-date='14'] .date"))
   expect heights(tab) == [5]
 }
+
+test "the highest arcs stay clear of the month's title and its sentence" {
+  set_time_limit(120s)
+  tab = open_tab("/?month=december")
+  write(tab, [14])
+  tab.type("Day of the month", "15")
+  for width in [1920, 1280, 1100, 800, 320] {
+    tab.resize(width, 800)
+    wait(1s)
+    words = tab.bounding_boxes(css(".billing > *"))
+    arcs = tab.bounding_boxes(css(".planned, .trail, .aloft, .flying"))
+    expect words.size == 2 and not arcs.is_empty()
+    expect not arcs.any(arc => words.any(line => line.overlaps(arc)))
+  }
+}
