@@ -9,6 +9,7 @@ import ./desk/typing
 import ./desk/verdict { Verdict }
 import ./game
 import ./maker/maker { Maker }
+import ./maker/preview { Preview }
 import ./maker/reasons
 import ./masthead { Masthead }
 import ./picture/scenery { season_of }
@@ -87,6 +88,7 @@ view Make() {
     month={saved.in_maker.month}
     current={none}
   >
+    <Preview puzzle={saved.in_maker}/>
     <Maker puzzle={saved.in_maker} on.change={saved.put_in_maker(value)}/>
   </Frame>
 }

@@ -37,10 +37,11 @@ p { margin: 0.15rem 0 0; font-size: 0.92rem; line-height: 1.35; }
 
 /* The verdict stays along the bottom, and a field that takes the focus scrolls clear of it. */
 @media (width < 1160px) and (height >= 500px) {
-  .ruling { position: sticky; inset: auto auto 0; box-shadow: 0 -0.4rem 1rem rgb(37 33 59 / 0.18); }
+  .maker { flex: 1; grid-template-rows: auto 1fr; }
+  .ruling { position: sticky; inset: auto auto 0; align-self: end; box-shadow: 0 -0.4rem 1rem rgb(37 33 59 / 0.18); }
   :global(:root):has(.maker) { scroll-padding-bottom: 12rem; }
 }
 
 @media (width < 640px) {
-  .maker { grid-template-columns: minmax(0, 1fr); }
+  .maker { grid-template: auto auto 1fr / minmax(0, 1fr); }
 }

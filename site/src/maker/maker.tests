@@ -230,3 +230,43 @@ test "it still works when nothing can be saved" {
   set_appointment(tab, 4, "teapot", 6)
   expect entries(tab) == january + ["6 teapot tea"] and good_news(tab).contains("4 numbers")
 }
+
+fn drawn(tab: BrowserTab, part: Str, date: Int) -> Text? {
+  drawing = css("{part}[data-date='{date}'] .drawing")
+  if tab.count(drawing) == 0 { none } else { tab.attribute(drawing, "data-thing") }
+}
+
+test "the calendar follows each change" {
+  tab = open_maker()
+  expect tab.count(css(".page")) == 31 and tab.texts(css(".weekday"))[0] == "Fri"
+  set_thing(tab, 4, "cat", 14)
+  set_appointment(tab, 4, "cat", 30, occasion: "the vet")
+  expect [3, 4, 14].map(date => drawn(tab, ".page", date)) == ["teapot", none, "cat"]
+  expect [5, 6, 30].map(date => drawn(tab, ".tag", date)) == ["ball", none, "cat"]
+  expect tab.texts(css(".occasion")) == ["the match", "Sunday lunch", "the vicar", "the vet"]
+
+  tab.type("The month", "February 2027")
+  expect tab.count(css(".page")) == 28 and tab.texts(css(".weekday"))[0] == "Mon"
+  expect tab.count(css(".tag")) == 3 and tab.count(css(".cross")) == 0
+  set_thing(tab, 4, "teapot", 3)
+  set_appointment(tab, 4, "melon", 5)
+  expect tab.count(css(".tag")) == 3 and tab.count(css(".tag[data-date='5'] .cross")) == 1
+}
+
+test "in any window it fits, and a field with the focus is clear of the verdict" {
+  set_time_limit(120s)
+  width = each(320, 360, 640, 760, 1000, 1160, 1280)
+  tab = open_maker()
+  tab.resize(width, 600)
+  set_appointment(tab, 4, "melon", 11)
+  expect not tab.overflows_horizontally(css("html"))
+  tab.focus("The month")
+  for _ in 0..27 {
+    tab.press("tab")
+    (field, ruling) = (tab.bounding_box(css(":focus")), tab.bounding_box(css(".ruling")))
+    expect not field.overlaps(ruling) and 0.0 <= field.y and field.y + field.height <= 600.5
+    expect 0.0 <= ruling.y and ruling.y + ruling.height <= 600.5
+  }
+
+  expect tab.is_focused("Add an appointment")
+}

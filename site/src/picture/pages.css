@@ -1,6 +1,5 @@
 text { text-anchor: middle; fill: var(--ink); }
 
-.page { cursor: grab; }
 .sheet { fill: var(--sheet); stroke: var(--rule); }
 .band { fill: #4b4a6b; }
 .weekend .band { fill: var(--red); }
@@ -18,7 +17,7 @@ text { text-anchor: middle; fill: var(--ink); }
 .at-end { justify-content: end; }
 
 /* The padding is for italics, which lean out of their box. */
-.occasion { overflow: hidden; padding-inline: 1px; text-overflow: ellipsis; white-space: pre; }
+.occasion { min-width: 34px; overflow: hidden; padding-inline: 1px; text-align: center; text-overflow: ellipsis; white-space: pre; }
 
 .stamp circle { stroke: var(--paper); stroke-width: 1.5; }
 .stamp path { fill: none; stroke: white; stroke-width: 2.2; stroke-linecap: round; stroke-linejoin: round; }

@@ -1,19 +1,19 @@
 // The calendar's pages, and the tags that hang from those with an appointment.
-import ../game { game }
-import ../rules/puzzle { Appointment }
-import ../rules/replay { Status, hand_on }
+import ../rules/puzzle { Appointment, Puzzle }
+import ../rules/replay { Status }
+import ../rules/run { Hand }
 import ./layout { Row, day_width, ground, page_height, x_of }
 import ./things { Drawing }
 
-pub view DayPage(game: game, date: Int) {
-  live weekday = game.puzzle.month.weekday(date)
-  live hand = hand_on(game.run, date, game.today)
+// `hand` is none for a day that hasn't been played.
+pub view DayPage(puzzle: Puzzle, date: Int, hand: Hand? = none, is_today: Bool = false) {
+  live weekday = puzzle.month.weekday(date)
 
   <g
     class="page"
     class.weekend={@weekday is :saturday | :sunday}
-    class.today={date == game.today}
-    class.trouble={@hand is some(:empty | :double_catch)}
+    class.today={is_today}
+    class.trouble={hand is some(:empty | :double_catch)}
     data-date={date}
     transform="translate({x_of(date)} {ground})"
   >
@@ -22,12 +22,12 @@ pub view DayPage(game: game, date: Int) {
     <text class="weekday" y="10.5">{@weekday.short}</text>
     <text class="date" y="30">"{date}"</text>
     <g class="hand" transform="translate(0 47)">
-      match @hand {
+      match hand {
         some(:holding(thing)) => <Drawing thing={thing} scale={0.72}/>
         some(:empty) => <text class="note" y="3">"empty"</text>
         some(:double_catch) => <text class="note" y="3">"crash"</text>
         none => {
-          for arrival in game.puzzle.arrivals if arrival.date == date key arrival.thing {
+          for place, arrival in puzzle.arrivals if arrival.date == date key place {
             <g class="expected"><Drawing thing={arrival.thing} scale={0.72}/></g>
           }
         }

@@ -17,3 +17,4 @@ svg {
 }
 
 .strip:only-child svg { width: 95%; }
+svg :global(.page) { cursor: grab; }

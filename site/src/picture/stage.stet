@@ -1,6 +1,6 @@
 // The picture of a month: the sky, and the calendar under it.
 import ../game { game }
-import ../rules/replay { status }
+import ../rules/replay { hand_on, status }
 import ./aiming { AimedArc, aiming }
 import ./arcs { Disc, PlannedArcs }
 import ./flights { Flights, Trails }
@@ -10,7 +10,7 @@ import ./pages { DayPage, Tag }
 import ./scenery { Firework, Scenery }
 
 var window_size = Window.size()
-live current_layout = layout_for(@window_size.0, @window_size.1)
+pub live current_layout = layout_for(@window_size.0, @window_size.1)
 
 task watch_window {
   loop {
@@ -64,7 +64,7 @@ view StageRow(game: game, aim: aiming, row: Row) {
       if row.has(0) { <Pedestal/> }
       for date in 1..=@month.last_date if row.has(date) {
         <Disc game={game} date={date}/>
-        <DayPage game={game} date={date}/>
+        <DayPage puzzle={game.puzzle} date={date} hand={hand_on(game.run, date, game.today)} is_today={date == game.today}/>
       }
       for appointment in game.puzzle.appointments if row.has(appointment.date) {
         <Tag
