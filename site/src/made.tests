@@ -113,6 +113,9 @@ const bad_addresses: List<(Text, Text)> = [
 test "a bad address says what's wrong, offers no game, and changes nothing that's saved" {
   tab = open_tab("/")
   try_list(tab, [4, 2])
+  tab.click("Change this month")
+  tab.click("Take out thing 1")
+  expect tab.stored_keys(:local).sorted() == ["drafts", "maker", "wins"]
   before = everything_saved(tab)
   for (query, reason) in bad_addresses {
     tab.visit("/?{query}")

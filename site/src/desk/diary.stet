@@ -1,5 +1,6 @@
 // The month's appointments, and what has become of each.
 import ../game { game }
+import ../maker/change { ChangeButton }
 import ../picture/things { ThingIcon }
 import ../rules/replay { status }
 import ../wording
@@ -22,5 +23,8 @@ pub view Diary(game: game) {
       }
     </ul>
     <p class="arrivals">{wording.arrivals(game.puzzle)}</p>
+    <div class="offers">
+      <ChangeButton class="ghost small" puzzle={game.puzzle}/>
+    </div>
   </section>
 }

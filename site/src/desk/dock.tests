@@ -1,7 +1,7 @@
 // Where the controls and the verdict are in the window.
 import json
 import test_tabs { BoundingBox, BrowserTab, css, open_blank_tab, wait }
-import ../helpers { Silence, as_saved, store, verdict }
+import ../helpers { Silence, as_saved, full_december, store, verdict, write }
 import ../rules/calendar { Month }
 import ../rules/solver
 import ../rules/year
@@ -132,4 +132,21 @@ test "the slider is at least 100 pixels long, and the start button's words still
       expect not tab.overflows_horizontally(css("#play"))
     }
   }
+}
+
+test "the fullest made month keeps the controls still too, with its whole hint showing" {
+  set_time_limit(120s)
+  (width, height, most_covered) = each(windows.filter(window => window.0 is 320 | 640 | 1000))
+  tab = open_blank_tab()
+  tab.resize(width, height)
+  tab.visit(full_december("W".repeat(20)))
+  write(tab, [10, 11, 9, 3, 3, 4, 2])
+  for _ in 0..7 { tab.click("Hint") }
+  for part in tab.bounding_boxes(css(".balance, .hint > *, .length")) {
+    expect is_inside(part, tab.bounding_box(css(".throws")))
+  }
+
+  watched = watch(tab, width, height, most_covered)
+  tab.type("Day of the month", "31")
+  watched.check("A perfect month!")
 }

@@ -2,6 +2,7 @@
 import icons { Icon }
 import ../dip { draw_ticket }
 import ../game { game }
+import ../maker/change { ChangeButton }
 import ../saved
 import ../wording { Report }
 
@@ -35,7 +36,9 @@ view Onward(game: game) {
       "Draw another"
       <Icon name={icons.dices}/>
     </button>
-  } else if game.origin == :made {} else if saved.unwon_month(game.puzzle.month) is some(month) {
+  } else if game.origin == :made {
+    <ChangeButton class="onward" puzzle={game.puzzle}/>
+  } else if saved.unwon_month(game.puzzle.month) is some(month) {
     <a class="button onward" href="/?month={month.name}">
       "On to {month.title}"
       <Icon name={icons.arrow_right}/>

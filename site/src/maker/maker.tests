@@ -1,5 +1,5 @@
 import test_tabs { BrowserTab, css, open_tab }
-import ../helpers { Silence, heights, try_list, verdict }
+import ../helpers { Silence, heights, try_list, verdict, write }
 import ../speaker { Speaker }
 
 with test_tabs, Speaker = Silence {}
@@ -269,4 +269,49 @@ test "in any window it fits, and a field with the focus is clear of the verdict"
   }
 
   expect tab.is_focused("Add an appointment")
+}
+
+test "\"Change this month\" replaces what's in the maker, and leaves the puzzle as it was" {
+  tab = open_maker()
+  set_appointment(tab, 4, "teapot", 6)
+  tab.click("April, not won yet")
+  tab.click("Change this month")
+  expect entries(tab) == [
+    "april",
+    "1 umbrella",
+    "2 cat",
+    "4 melon",
+    "12 umbrella showers",
+    "17 melon a picnic",
+    "21 cat the vet",
+  ]
+
+  tab.click("January, not won yet")
+  write(tab, [5, 1])
+  tab.click("Change this month")
+  expect entries(tab) == january
+  set_appointment(tab, 4, "teapot", 6)
+  tab.click("Play this month")
+  try_list(tab, [4, 5, 1, 2])
+  tab.click(css(".verdict button", text: "Change this month"))
+  expect entries(tab) == january + ["6 teapot tea"]
+  tab.click("January, not won yet")
+  expect tab.count(css(".diary li")) == 3 and heights(tab) == [5, 1]
+}
+
+test "a lucky dip can be changed too" {
+  tab = open_tab("/?dip=gentle&ticket=0")
+  captions = tab.texts(css(".occasion"))
+  tab.click("Change this month")
+  expect tab.texts(css(".occasion")) == captions
+  expect good_news(tab)
+    == "It can be done with as few as 3 numbers, and 1 list of that length wins."
+}
+
+test "an appointment whose thing has gone keeps it, even when it moves up the diary" {
+  tab = open_maker()
+  tab.click("Take out thing 3")
+  tab.click("Take out appointment 1")
+  expect entries(tab) == january[..3] + january[5..]
+  expect marks(tab) == ["The teapot isn't one of this month's things."]
 }
