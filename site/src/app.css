@@ -65,3 +65,6 @@
   .dock { grid-template-columns: minmax(0, 1fr); }
   .playback { display: contents; }
 }
+
+/* At the bottom, a toast would cover the docked controls. */
+.app :global(.toasts) { --toasts-inset: 3rem 1rem auto auto; }

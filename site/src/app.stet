@@ -1,5 +1,6 @@
 // Picks the puzzle that the address names, and lays out the page around it.
 import router
+import widgets/toasts
 import widgets/tooltips
 import ./challenge { Challenge }
 import ./desk/controls { Controls }
@@ -84,7 +85,7 @@ view Show(current: Challenge) {
 view Make() {
   <Frame
     heading="Make a month"
-    introduction="Write your own diary, and see whether it can be juggled."
+    introduction="Can your own diary be juggled?"
     month={saved.in_maker.month}
     current={none}
   >
@@ -112,6 +113,7 @@ view Frame(
       children()
     </main>
     <tooltips.Tooltips/>
+    <toasts.ToastList/>
   </div>
 }
 

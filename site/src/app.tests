@@ -28,6 +28,7 @@ test "the help opens and closes, and digits that are typed over it leave the lis
   tab = open_tab("/")
   tab.click("How to play")
   expect tab.has_text(css("dialog"), "A double catch ends the month")
+  expect tab.has_text(css("dialog"), "Make a month sets a puzzle from your own diary")
   tab.press("5")
   tab.press("escape")
   expect tab.count(css("dialog")) == 0 and tab.texts(css(".tile")) == ["3"]
@@ -71,4 +72,11 @@ test "clicking and typing at random never breaks the page" {
   tab = open_tab("/")
   tab.set_frame_rate(4)
   tab.run_random_steps(150)
+}
+
+test "on a small phone, the help opens at its beginning" {
+  tab = open_tab("/")
+  tab.resize(320, 600)
+  tab.click("How to play")
+  expect tab.bounding_box(css("#help-title")).y > 0.0 and tab.is_focused("Let's juggle")
 }

@@ -31,6 +31,13 @@ pub view Help(on.close) {
       "Win with the shortest list for a star. Real jugglers write their tricks this way, and call "
       "it siteswap."
     </p>
+    <p>
+      <b>"Make a month "</b>
+      "sets a puzzle from your own diary, and says whether it can be juggled. If it can, copy its "
+      "address and send it to a friend. "
+      <b>"Change this month "</b>
+      "starts from a copy of the puzzle that you're on."
+    </p>
     <dl>
       <dt><KeyCaps keys="1"/>" to "<KeyCaps keys="9"/></dt>
       <dd>"Type a new list, or type over the throw that you're on"</dd>
@@ -43,6 +50,6 @@ pub view Help(on.close) {
       <dt><KeyCaps keys="enter"/></dt>
       <dd>"Start the month"</dd>
     </dl>
-    <button class="primary" autofocus on.click={on.close()}>"Let's juggle"</button>
+    <div class="done"><button class="primary" autofocus on.click={on.close()}>"Let's juggle"</button></div>
   </dialog.Dialog>
 }

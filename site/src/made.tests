@@ -125,3 +125,11 @@ test "a bad address says what's wrong, offers no game, and changes nothing that'
     expect tab.count(css(".stage")) == 1 and everything_saved(tab) == before
   }
 }
+
+test "the diary shows each of an occasion's spaces" {
+  tab = open_tab(
+    "/?{three_things}&diary=1-ball-a+b&diary=2-melon-a+++b&diary=3-teapot-+a+b+&made=may"
+  )
+  [plain, spaced, padded] = tab.bounding_boxes(css(".diary bdi")) else panic("there are three")
+  expect spaced.width > plain.width + 4.0 and padded.width > plain.width + 4.0
+}

@@ -1,6 +1,7 @@
 // The month's appointments, and what has become of each.
 import ../game { game }
 import ../maker/change { ChangeButton }
+import ../maker/sending { CopyButton }
 import ../picture/things { ThingIcon }
 import ../rules/replay { status }
 import ../wording
@@ -25,6 +26,7 @@ pub view Diary(game: game) {
     <p class="arrivals">{wording.arrivals(game.puzzle)}</p>
     <div class="offers">
       <ChangeButton class="ghost small" puzzle={game.puzzle}/>
+      if game.origin == :made { <CopyButton class="ghost small" puzzle={game.puzzle}/> }
     </div>
   </section>
 }

@@ -39,9 +39,13 @@ p { margin: 0.15rem 0 0; font-size: 0.92rem; line-height: 1.35; }
 @media (width < 1160px) and (height >= 500px) {
   .maker { flex: 1; grid-template-rows: auto 1fr; }
   .ruling { position: sticky; inset: auto auto 0; align-self: end; box-shadow: 0 -0.4rem 1rem rgb(37 33 59 / 0.18); }
-  :global(:root):has(.maker) { scroll-padding-bottom: 12rem; }
+  .maker :global(section :is(select, input, button)), select { scroll-margin-bottom: 10rem; }
 }
 
 @media (width < 640px) {
   .maker { grid-template: auto auto 1fr / minmax(0, 1fr); }
+}
+
+@media (width < 360px) {
+  .offers :global(svg) { display: none; }
 }

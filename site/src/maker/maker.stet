@@ -1,6 +1,5 @@
 // The page on which a player makes a month.
 import icons { Icon }
-import ../rules/address
 import ../rules/calendar { Month }
 import ../rules/judge { judge }
 import ../rules/limits
@@ -8,6 +7,7 @@ import ../rules/puzzle { Puzzle }
 import ../wording { Report }
 import ./entries { Appointments, Landings }
 import ./reasons
+import ./sending { CopyButton, link_to }
 
 pub view Maker(puzzle: Puzzle, on.change: Puzzle) {
   <div class="maker">
@@ -46,11 +46,8 @@ view Ruling(puzzle: Puzzle) {
         <a class="button primary" href={link_to(puzzle)}>
           <Icon name={icons.play}/>"Play this month"
         </a>
+        <CopyButton puzzle={puzzle}/>
       </div>
     }
   </div>
-}
-
-fn link_to(puzzle: Puzzle) -> Href {
-  Href.on_this_site("/?{address.write(puzzle)}") else panic("a query has no odd characters")
 }

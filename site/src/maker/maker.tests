@@ -315,3 +315,27 @@ test "an appointment whose thing has gone keeps it, even when it moves up the di
   expect entries(tab) == january[..3] + january[5..]
   expect marks(tab) == ["The teapot isn't one of this month's things."]
 }
+
+test "the copied address gives a friend the month just as it was made" {
+  (first, second) = ("Tom & Jo's <b>#1%", `a+b=c, "fête"; 🎂/?`)
+  tab = open_maker()
+  set_appointment(tab, 1, "teapot", 19, occasion: first)
+  set_appointment(tab, 2, "melon", 10, occasion: " two  spaces ")
+  set_appointment(tab, 3, "red ball", 5, occasion: second)
+  as_made = entries(tab)
+  tab.click("Copy the address")
+  expect tab.is_visible("The address is copied.")
+  link = tab.copied() else panic("nothing was copied")
+  tab.click("Play this month")
+  expect link.starts_with("http") and link.ends_with(tab.address())
+  try_list(tab, [4, 2])
+  tab.set_clipboard("")
+  tab.click("Copy the address")
+  expect tab.copied() == link
+
+  friend = open_tab(tab.address(), browser: "friend")
+  expect heights(friend) == [3]
+  expect friend.texts(css(".diary bdi")) == [second, "two spaces", first]
+  friend.click("Change this month")
+  expect entries(friend) == as_made
+}
