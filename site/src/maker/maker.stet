@@ -27,7 +27,11 @@ pub view Maker(puzzle: Puzzle, on.change: Puzzle) {
 
 view Ruling(puzzle: Puzzle) {
   live faults = limits.faults(puzzle)
-  live judgment = if @faults.is_empty() { some(judge(puzzle)) } else { none }
+
+  // Judging can take a phone a tenth of a second, so it isn't redone for each letter of an
+  // occasion.
+  live to_judge: Puzzle? = if @faults.is_empty() { puzzle.without_occasions() } else { none }
+  live judgment = @to_judge.map(judge)
   live can_be_played = @judgment is some(:juggled(_, _))
   live report = @judgment.map(judgment => reasons.judged(puzzle, judgment))
     else Report { headline: "Mend what's marked first.", detail: reasons.at_fault(@faults[..1]) }

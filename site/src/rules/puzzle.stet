@@ -39,3 +39,7 @@ pub fn Puzzle.diary(self) -> List<Appointment> {
 
   @appointments.sorted_by(appointment => appointment.date)
 }
+
+pub fn Puzzle.without_occasions(self) -> Puzzle {
+  Puzzle { ..self, appointments: @appointments.map(each => Appointment { ..each, occasion: "" }) }
+}
