@@ -9,7 +9,7 @@ dl { display: grid; grid-template-columns: auto 1fr; gap: 0.3rem 1rem; font-size
 dt, dd { margin: 0; }
 
 /* The button has the focus, so a small window would otherwise open at the end of the help. */
-.done { position: sticky; bottom: -1.5rem; margin-block: -0.6rem -1.5rem; padding-block: 0.6rem 1.5rem; background: var(--sheet); }
+.done { position: sticky; bottom: -1.5rem; margin-bottom: -1.5rem; padding-block: 0.6rem 1.5rem; border-top: 1px solid var(--rule); background: var(--sheet); }
 
 @media (hover: none) and (width < 640px) {
   dl { display: none; }
