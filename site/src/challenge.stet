@@ -33,6 +33,10 @@ pub fn of_ticket(difficulty: Difficulty, ticket: Ticket) -> Challenge {
 
 // This fails unless the query has a made month that can be won.
 pub fn of_address(query: Str) -> Challenge {
+  claim if succeeds {
+    result.puzzle == address.open(query) and result.origin == :made
+  }
+
   puzzle = address.open(query)
 
   // The order of the entries makes no difference to the game, so it makes none to the draft.

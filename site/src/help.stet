@@ -50,6 +50,8 @@ pub view Help(on.close) {
       <dt><KeyCaps keys="enter"/></dt>
       <dd>"Start the month"</dd>
     </dl>
-    <div class="done"><button class="primary" autofocus on.click={on.close()}>"Let's juggle"</button></div>
+    <div class="done">
+      <button class="primary" autofocus on.click={on.close()}>"Let's juggle"</button>
+    </div>
   </dialog.Dialog>
 }

@@ -94,7 +94,7 @@ const bad_addresses: List<(Text, Text)> = [
     "first=1-cat&first=15-piano&diary=1-cat-tea&made=january",
     "{limit} The piano first comes down on the 15th, but that has to be from the 1st to the 14th.",
   ),
-  ("{three_things}&diary=32-ball-tea&made=may", "{limit} May has no 32nd."),
+  ("{three_things}&diary=32-ball-tea&made=may", "{limit} No month has a 32nd."),
   (
     "first=1-cat&made=may",
     "{limit} A month needs 2 to 6 things, and this one has 1."

@@ -1,6 +1,5 @@
 // The sentences that say whether a made month can be played, and why not.
 import ../rules/address { Refusal }
-import ../rules/calendar { Month }
 import ../rules/judge { Judgment }
 import ../rules/limits { Fault, fewest_things, longest_occasion, most_appointments, most_things }
 import ../rules/pattern { highest_throw }
@@ -48,15 +47,13 @@ fn explain(fault: Fault) -> Text {
       "A month needs 1 to {most_appointments} appointments, and this one has {count}."
     :repeated_thing(thing) => "The {thing.noun} is listed more than once."
     :shared_landing(date) => "More than one thing first comes down on the {ordinal(date)}."
-    :not_in_month(month, date) => no_such_date(month, date)
+    :not_in_month(month, date) => "{month.title} has no {ordinal(date)}."
     :shared_date(date) => "There's more than one appointment on the {ordinal(date)}."
     :missing_thing(thing) => "The {thing.noun} isn't one of this month's things."
     :blank_occasion(date) => "The appointment on the {ordinal(date)} needs an occasion."
     :long_occasion(date, length) => "The occasion on the {ordinal(date)} has {length} characters, and {longest_occasion} is the most."
   }
 }
-
-fn no_such_date(month: Month, date: Int) -> Text { "{month.title} has no {ordinal(date)}." }
 
 pub const unreadable = "The month in this address can't be read."
 
@@ -66,7 +63,7 @@ pub fn refused(refusal: Refusal) -> Text {
     :unreadable => unreadable
     :stray_landing(thing, date) => "{breaks_a_limit} The {thing.noun} first comes down on the {ordinal(date)}, but that has to be"
       + " from the 1st to the {ordinal(highest_throw)}."
-    :stray_appointment(month, date) => "{breaks_a_limit} {no_such_date(month, date)}"
+    :stray_appointment(date) => "{breaks_a_limit} No month has a {ordinal(date)}."
     :outside_limits(faults) => "{breaks_a_limit} {at_fault(faults)}"
     :not_juggled(puzzle, judgment) => {
       report = judged(puzzle, judgment)

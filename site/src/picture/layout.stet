@@ -58,6 +58,19 @@ pub data Room { before: Int, after: Int }
 // A caption may go halfway to the next tag, or else to the row's edge. It's centered under its own
 // tag, unless that would leave it no wider than the tag.
 pub fn Row.caption_room(self, date: Date, tagged: [Date]) -> Room {
+  // A caption stays in its row, and on its own side of the line halfway to any other tag there.
+  claim result.before <= 2 * (date - @first) + 1 and result.after <= 2 * (@last() - date) + 1
+  claim every other in tagged {
+    if @has(other) and other < date { result.before <= date - other }
+  }
+
+  claim every other in tagged {
+    if @has(other) and other > date { result.after <= other - date }
+  }
+
+  // It always has the width of its own day.
+  claim if @has(date) { result.before >= 1 and result.after >= 1 }
+
   var before = 2 * (date - @first) + 1, after = 2 * (@last() - date) + 1
   for other in tagged {
     if @first <= other < date { before = min(before, date - other) }

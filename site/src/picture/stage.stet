@@ -64,7 +64,12 @@ view StageRow(game: game, aim: aiming, row: Row) {
       if row.has(0) { <Pedestal/> }
       for date in 1..=@month.last_date if row.has(date) {
         <Disc game={game} date={date}/>
-        <DayPage puzzle={game.puzzle} date={date} hand={hand_on(game.run, date, game.today)} is_today={date == game.today}/>
+        <DayPage
+          puzzle={game.puzzle}
+          date={date}
+          hand={hand_on(game.run, date, game.today)}
+          is_today={date == game.today}
+        />
       }
       for appointment in game.puzzle.appointments if row.has(appointment.date) {
         <Tag

@@ -47,7 +47,7 @@ test "nonsense in any part can't be read" {
 
 test "a month that breaks a limit or can't be juggled is refused with the reason" {
   expect open("{landings}&first=15-cat&diary=4-ball-tea&made=may") fails :stray_landing(:cat, 15)
-  expect open("{landings}&diary=32-ball-tea&made=may") fails :stray_appointment(:may, 32)
+  expect open("{landings}&diary=32-ball-tea&made=may") fails :stray_appointment(32)
   expect open("{landings}&made=may") fails :outside_limits([:appointment_count(0)])
   expect open("{landings}&diary=31-ball-tea&made=june") fails :outside_limits([
     :not_in_month(:june, 31),

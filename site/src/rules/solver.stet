@@ -32,6 +32,12 @@ pub fn shortest_solution(puzzle: Puzzle) -> Pattern? {
 pub fn steady_patterns(arrivals: [Arrival], length: Int) -> List<Pattern> {
   claim every pattern in result { pattern.heights.size <= length }
 
+  // No list is found twice, so they can be counted.
+  claim if arrivals.all_distinct(arrival => arrival.date) {
+    result.all_distinct(pattern => pattern)
+      and every pattern in result { pattern.heights.size == length }
+  }
+
   // No such list is missed, whatever the month and the diary.
   claim every run: Run {
     if is_sought(run, arrivals, length) { result.has(run.pattern) }
@@ -62,6 +68,12 @@ fn free_dates(arrivals: [Arrival], length: Int) -> List<Int> {
 // Every way to finish a list so that its remaining throws land on the free dates.
 fn aim_throws(heights: List<Height>, free: [Int]) -> List<Pattern> {
   claim every pattern in result { pattern.heights.size <= heights.size + free.size }
+  claim every pattern in result { heights.is_prefix_of(pattern.heights) }
+  claim if free.all_distinct(date => date) {
+    result.all_distinct(pattern => pattern)
+      and every pattern in result { pattern.heights.size == heights.size + free.size }
+  }
+
   claim every pattern: Pattern {
     if finishes(pattern, heights, free) { result.has(pattern) }
   }
@@ -72,6 +84,11 @@ fn aim_throws(heights: List<Height>, free: [Int]) -> List<Pattern> {
   proof takes_next_throw(heights, free)
   var found = List<Pattern>()
   for at, date in free {
+    invariant every pattern in found {
+      pattern.heights.size >= today and free[..at].has(today + pattern.heights[today - 1])
+    }
+
+    invariant if free.all_distinct(each => each) { found.all_distinct(pattern => pattern) }
     invariant every pattern: Pattern {
       if finishes(pattern, heights, free) and free[..at].has(landing(pattern, today)) {
         found.has(pattern)

@@ -125,7 +125,7 @@ proof fn free_date_is_landed_on(run: Run, date: Int) {
   }
 }
 
-proof fn arrivals_differ(run: Run) {
+pub proof fn arrivals_differ(run: Run) {
   require run.is_steady()
   claim run.puzzle.arrivals.all_distinct(arrival => arrival.date)
 
