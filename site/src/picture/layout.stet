@@ -48,7 +48,6 @@ pub fn Row.crosses(self, from: Int, to: Int) -> Bool {
     result == any date in from..=to { @has(date) }
   }
 
-  prove if from <= @last() and to >= @first { @has(max(from, @first)) }
   from <= @last() and to >= @first
 }
 

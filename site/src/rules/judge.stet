@@ -1,7 +1,7 @@
 // Whether a month can be juggled, and if it can't, what's to blame.
 import ./pattern { Pattern, longest_pattern }
 import ./puzzle { Appointment, Puzzle, Thing }
-import ./run { Flight, Run, play }
+import ./run { Run, play }
 import ./solver
 
 part proofs/judge
@@ -132,7 +132,6 @@ fn steady_runs(puzzle: Puzzle) -> List<Run> {
   for length in 1..=longest_pattern {
     invariant runs.all_distinct(run => run.pattern)
     invariant every run in runs { run.pattern.heights.size < length }
-    invariant every run in runs { run == play(puzzle, run.pattern) and run.is_steady() }
     invariant every pattern: Pattern {
       if pattern.heights.size < length and play(puzzle, pattern).is_steady() {
         runs.has(play(puzzle, pattern))

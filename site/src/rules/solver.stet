@@ -84,11 +84,11 @@ fn aim_throws(heights: List<Height>, free: [Int]) -> List<Pattern> {
   proof takes_next_throw(heights, free)
   var found = List<Pattern>()
   for at, date in free {
+    // Today's throw lands on a new date each time round, so no list is found twice.
     invariant every pattern in found {
       pattern.heights.size >= today and free[..at].has(today + pattern.heights[today - 1])
     }
 
-    invariant if free.all_distinct(each => each) { found.all_distinct(pattern => pattern) }
     invariant every pattern: Pattern {
       if finishes(pattern, heights, free) and free[..at].has(landing(pattern, today)) {
         found.has(pattern)

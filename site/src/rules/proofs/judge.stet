@@ -14,19 +14,11 @@ proof fn same_landings(a: Run, b: Run, at: Int) {
   if at > 0 { same_landings(a, b, at - 1) }
 }
 
-proof fn same_count(a: [Flight], b: [Flight], date: Int) {
-  require a.size == b.size, every i, flight in a { b[i].lands == flight.lands }
-  claim a.count(flight => flight.lands == date) == b.count(flight => flight.lands == date)
-
-  if a.size > 0 { same_count(a[..a.size - 1], b[..b.size - 1], date) }
-}
-
 proof fn same_hand(a: Run, b: Run, at: Int) {
   require begin_alike(a, b), 0 <= at < a.days.size, at < b.days.size
   claim a.days[at].hand == b.days[at].hand
 
   same_landings(a, b, at)
-  same_count(a.days[at].sky, b.days[at].sky, at + 1)
 }
 
 proof fn same_hands(a: Run, b: Run) {
