@@ -2,7 +2,7 @@
 import test_tabs { BrowserTab, becomes_true, css, open_blank_tab }
 import time as real_time
 import ./challenge { Challenge }
-import ./helpers { Silence, as_saved, hands, numbers, spans, store, today, verdict }
+import ./helpers { Silence, as_saved, full_december, hands, numbers, spans, store, today, verdict }
 import ./model { Model, Throw }
 import ./rules/calendar { Month }
 import ./rules/lucky_dip { Difficulty, Ticket }
@@ -18,12 +18,23 @@ table Screen | width: Int | columns: Int | thing_size: F64 {
   phone      | 360        | 11           | 25.0
 }
 
-type Source = of_year(Month) | lucky(Difficulty, Ticket)
+// A made month can have more things than the others, and later arrivals.
+type Made = six_things | late_piano
+
+fn Made.query(self) -> Text {
+  match self {
+    :six_things => full_december("tea").replace("/?", "")
+    :late_piano => "first=8-piano&first=1-cat&diary=21-cat-tea&diary=28-piano-tea&made=february"
+  }
+}
+
+type Source = of_year(Month) | lucky(Difficulty, Ticket) | made(Made)
 
 fn Source.challenge(self) -> Challenge {
   match self {
     :of_year(month) => challenge.of_month(month)
     :lucky(difficulty, ticket) => challenge.of_ticket(difficulty, ticket)
+    :made(made) => challenge.of_address(made.query()) catch _ { panic("it can be juggled") }
   }
 }
 
@@ -31,6 +42,7 @@ fn Source.address(self) -> Text {
   match self {
     :of_year(month) => "/?month={month.name}"
     :lucky(difficulty, ticket) => "/?dip={difficulty.name}&ticket={ticket}"
+    :made(made) => "/?{made.query()}"
   }
 }
 
@@ -319,6 +331,15 @@ test "a winning list's things stay in the picture on their way out of a row" {
   sitting.check_after(7, 4)
 }
 
+test "a made month is drawn as the rules say, from last month's throws to the win" {
+  set_time_limit(120s)
+  source = Source.made(each(Made.all))
+  sitting = sit_down(source, solution(source), each(Screen.all))
+  sitting.check_on(0)
+  sitting.check_after(10, 1)
+  sitting.check_on(sitting.model.puzzle.month.last_date)
+}
+
 // Most lists crash within days, so some are chosen from those that keep everything up.
 type Plan = anything(Pattern) | steady(u16) | winning
 
@@ -326,7 +347,9 @@ fn Plan.list(self, source: Source) -> List<Int> {
   match self {
     :anything(pattern) => pattern.heights.map(height => Int(height))
     :steady(pick) => {
-      patterns = solver.steady_patterns(source.challenge().puzzle.arrivals, 7 - Int(pick) % 3)
+      // The late piano can only be juggled by the longest list.
+      length = if source is :made(_) { 7 } else { 7 - Int(pick) % 3 }
+      patterns = solver.steady_patterns(source.challenge().puzzle.arrivals, length)
       patterns[Int(pick) % patterns.size].heights.map(height => Int(height))
     }
     :winning => solution(source)

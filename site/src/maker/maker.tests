@@ -339,3 +339,20 @@ test "the copied address gives a friend the month just as it was made" {
   friend.click("Change this month")
   expect entries(friend) == as_made
 }
+
+test "a saved month that can't be read gives way to January's copy" {
+  tab = open_tab("/")
+  tab.store(:local, "maker", each("", "[", `{"month":"smarch","arrivals":[],"appointments":[]}`))
+  tab.click("Make a month")
+  expect entries(tab) == january
+}
+
+test "clicking and typing at random never breaks the maker" {
+  set_time_limit(180s)
+  tab = open_maker()
+  tab.set_frame_rate(4)
+  for _ in 0..10 {
+    tab.visit("/?maker")
+    tab.run_random_steps(12)
+  }
+}
