@@ -126,7 +126,7 @@ These hold for every puzzle and every list.
 - A month has a medal just when the list that's saved for it wins. After a win, the list that's
   chosen to keep is a winning one, and earns the better of the old medal and the new.
 - A list is chosen for "My best list" just when there's a medal. It's the saved one, it wins, and it
-  earns that medal. Leaving the button out of a lucky dip is only tested.
+  earns that medal. Leaving the button out of a lucky dip or a made month is only tested.
 - The sentence about last month is made from all the puzzle's arrivals and no others, in order of
   date, and every run begins with those landings. Putting them into words is only tested.
 - The closing words are "Bravo!" or "A perfect month!" just when the run was won.
@@ -134,19 +134,41 @@ These hold for every puzzle and every list.
 - If any list wins then the search finds one, and no shorter list wins.
 - A win gets the star just when no shorter list would have won.
 - A list can only win if its average is the number of things.
+- The maker finds that a month can be juggled just when some list wins it. No shorter list wins than
+  the length that it gives, and its count is that of the different winning lists of that length.
+- It blames the first landings just when no list catches one thing a day.
+- When it blames an appointment, some list catches one thing a day and keeps all the earlier ones, and
+  no such list keeps that day's too. It offers just the things that such a list has in hand that day.
+  With any of them in that appointment, and the later ones dropped, the month can be won.
+- Occasions make no difference to any of that. Putting the verdict into words is only tested, except
+  that "This month can be juggled." is said of just that finding.
+- A fault is found just when a month breaks a limit. Which entry gets the mark, and its reason, are
+  only tested. Counting characters and knowing spaces are left to Stet's unicode library.
+- Reading the query that's written for any month gives back exactly that month. Its trip through the
+  clipboard and the browser is only tested.
+- A made month's address opens just when its month can be read, is within the limits and can be won.
+  That's because it's checked each time. What's opened is that month.
+- The diary is made from all the appointments and no others, in order of date.
+- The room that a caption is given stays in its row, and stops halfway to any other tag. Keeping the
+  words inside that room is only tested.
 
 The proofs stop at the functions that work these answers out, which are in site/src/rules,
-wording.stet, picture/curves.stet and picture/layout.stet. They don't cover what the page passes to
-those functions or draws from their answers, nor a call that panics or never ends.
+challenge.stet, wording.stet, maker/reasons.stet, picture/curves.stet and picture/layout.stet. They
+don't cover what the page passes to those functions or draws from their answers, nor a call that
+panics or never ends.
 
 ## What's only tested
 
 - All that the page draws, including turning days into coordinates, putting each arc in its rows and
   keeping each thing inside the picture. read_back.tests compares the arcs, the things, the calendar,
-  the diary and its sentence with a separate model. It tries every month, every height and each
-  width of calendar, and a sample of lucky dips, lists and moments, on and between days.
+  the diary and its sentence with a separate model. It tries every month, every height and each width
+  of calendar, two made months, and a sample of lucky dips, lists and moments, on and between days.
 - The page's other words, and its controls, saving and choice of notes. Page tests compare them with
   answers that were worked out by hand.
+- The maker's fields, marks, calendar and saving, and that a bad address saves nothing. Its verdict
+  is also compared with a separate model that tries every list, for months of two or three things.
+- That tags and captions don't overlap at 1280, 800 and 360 wide, that the arcs clear the title, and
+  the slider's length.
 - That an unreadable saved list costs no other, for 15 kinds of damage.
 - That the controls stay still and the verdict stays in sight, in 14 sizes of window.
 - That each of the twelve months, and 600 sampled lucky dips, can be won and has just one shortest
@@ -154,22 +176,27 @@ those functions or draws from their answers, nor a call that panics or never end
   test in a run by hand, and none took more than 11 tries to make.
 - That the weekdays are those of 2027.
 
-How it looks was checked by eye. Nobody has listened to the sound, or tried a screen reader.
+The verdict's speed was measured by hand. For the fullest month it took under 0.1 s, and under 0.3 s
+with the processor slowed four times. How it looks was checked by eye. Nobody has listened to the
+sound, or tried a screen reader.
 
 ## The code
 
 | In site/src | What it has |
 |-|-|
-| rules/ | The rules (begin with run.stet), the solver and the puzzles, with no vars or views |
-| rules/proofs/ | Why the solver misses no list |
+| rules/ | The rules (begin with run.stet), the solver, the puzzles, and a made month's limits, verdict and address, with no vars or views |
+| rules/proofs/ | Why the solver misses no list, and why a diary makes no difference to a run |
 | game.stet | The state of one go at one puzzle |
 | picture/ | The SVG: the calendar, the arcs, the things and the juggler |
 | desk/ | The list's editor, the controls, the verdict and the diary |
+| maker/ | The maker's fields, calendar and verdict, and the buttons that lead to it and from it |
 
-It uses Stet's look, icons, dialog, menus, tooltips and key caps. It leaves these parts:
+It uses Stet's look, icons, dialog, menus, toasts, tooltips and key caps. It leaves these parts:
 
 - **shortcuts' listener,** since what a key does here depends on which throw has the focus.
 - **tabs,** since the months are links with addresses.
-- **data_table,** since the diary is five lines at most, with nothing to sort or filter.
+- **data_table,** since a diary is eight lines at most, with nothing to sort or filter. In the maker
+  they're plain fields, which are always open for editing.
+- **combobox,** since the maker's choices are short and fixed, and a phone has its own picker.
 - **sortable,** since moving a throw changes where it lands, so reordering isn't a useful edit.
 - **zoomable,** since dragging aims a throw. On a phone the calendar wraps instead.
