@@ -121,9 +121,11 @@ view NotFound() at else { <DeadEnd reason="There's no month at this address."/> 
 
 view DeadEnd(reason: Str) {
   <title>"Thrown Into Next Week"</title>
-  <main class="flow narrow light">
-    <h1>"That one never came down."</h1>
-    <p class="reason">{reason}</p>
-    <p><a href="/">"Back to the calendar"</a></p>
-  </main>
+  <div class="dead-end light">
+    <main class="flow narrow">
+      <h1>"That one never came down."</h1>
+      <p class="reason">{reason}</p>
+      <p><a class="button primary" href="/">"Back to the calendar"</a></p>
+    </main>
+  </div>
 }
