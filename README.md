@@ -5,10 +5,11 @@ for Tuesday's match and the melon for Sunday lunch. You write a short list of th
 all month, and then watch what comes down when. Jugglers will know the notation as siteswap.
 
 Set the list with the buttons, type it (`4` `2` Enter), or drag from a day to where its throw should
-land. Then start the month, and use the slider to look back through it. There are twelve months to
-win, with a star for using the shortest list, and a lucky dip that makes up more. A lucky month's
-address gives a friend the same puzzle. Your lists and stars are kept in your browser, and "My best
-list" brings back the one that won a month.
+land. Then start the month, and use the slider to look back through it. Change the list on any day,
+and you stay there to see what that does. There are twelve months to win, with a star for using the
+shortest list, and a lucky dip that makes up more. A lucky month's address gives a friend the same
+puzzle. Your lists and stars are kept in your browser, and "My best list" brings back the one that
+won a month.
 
 "Make a month" sets a puzzle from your own diary. It says whether that can be juggled, and gives it
 an address to send to a friend.
@@ -50,14 +51,38 @@ The brief left the rest open, and it's decided as follows.
 - Hints are free, and any month can be played at any time.
 - "My best list" is there just when the open month has a medal, so never in a lucky dip or a made
   month. It gives the list that's kept for that medal, which wins the month and earns that medal.
-  Like any edit, that takes the month back to its start and is saved as the draft. If the editor
-  already has that list, nothing changes.
+  Like any edit, that keeps your place and is saved as the draft. If the editor already has that
+  list, nothing changes.
 - There's no general undo. A digit that's typed outside the list begins a new one, and if two tabs
   edit the same month, the later edit is the one that's kept.
 - A saved list that can't be read costs only its own puzzle's medal or draft, and the others outlast
   later saves. If nothing at all can be made out of the wins, or of the drafts, those start afresh.
 - Tags and their captions never overlap. A caption without room is cut short with "…".
 - No arc passes behind the month's title or its sentence, and the slider is at least 100 pixels long.
+
+## Keeping your place
+
+These must always hold.
+
+1. Changing the list doesn't lose your place.
+2. After a change, nothing that's shown is left over from the old list.
+3. A change never costs you a medal, and never earns one with a list that loses.
+
+The other rules are these, for every puzzle and every way of changing the list.
+
+- Your day is the one that the slider showed when you last moved it, skipped or stopped playing. A
+  change leaves you on it, with the new list shown as if it had been used from the 1st.
+- A change while the month plays stops it on the last whole day that it reached, which becomes your
+  day. One that's made while it's paused between two days goes back to the earlier of them.
+- If the new list has a double catch before your day, the run still ends there, so that's what is
+  shown, with "Watch again". Your day is remembered, and you're back on it once a list gets that far.
+  "Skip to the end" is dimmed meanwhile, and leaves your day alone.
+- The slider and "Skip to the end" stop at a double catch, so using them can make that your day.
+- On the month's last day, a change gives the new list's closing words at once. A win there has its
+  medal, fanfare and fireworks, even straight after another, or partway through typing a longer list.
+  On an earlier day a list earns nothing, and a change that doesn't win makes no sound.
+- An edit that leaves the list as it was isn't a change, so it doesn't stop the month.
+- Your day isn't saved. A reload, or opening another puzzle, begins at the start.
 
 ## Making a month
 
