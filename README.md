@@ -48,7 +48,8 @@ The brief left the rest open, and it's decided as follows.
 - The slider and the start button stay still whatever the verdict says, in windows down to 320 wide.
   Where they're docked along the bottom, the verdict is above them and grows upward. A window under
   500 high has no dock, so it follows the juggler only when the month is played.
-- Hints are free, and any month can be played at any time.
+- Hints are free, and any month can be played at any time. An address with no month opens the first
+  that hasn't been won, even on a reload.
 - "My best list" is there just when the open month has a medal, so never in a lucky dip or a made
   month. It gives the list that's kept for that medal, which wins the month and earns that medal.
   Like any edit, that keeps your place and is saved as the draft. If the editor already has that

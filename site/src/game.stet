@@ -1,5 +1,6 @@
 // One player's go at one puzzle.
 import ./challenge { Challenge }
+import ./rules/bookmark
 import ./rules/pattern { Height, Pattern }
 import ./rules/run { play }
 import ./rules/solver
@@ -26,8 +27,9 @@ pub helper game(given: Challenge) {
 
   // The whole month is worked out at once, and `time` says how much of it has been shown.
   pub live run = play(@puzzle, @pattern)
-  pub var time = 0.0
-  pub live today = @time.floor().to_int_clamped(0, 31)
+  var reached = bookmark.at_start()
+  pub live time = @reached.time_in(@run)
+  pub live today = @reached.day_in(@run)
   var is_playing = false
   pub var was_moved_by_hand = false
 
@@ -41,7 +43,7 @@ pub helper game(given: Challenge) {
     :over
   }
 
-  pub live is_won = @phase == :over and @run.is_won()
+  pub live is_won = @reached.shows_win(@run)
 
   task pass_time {
     run while @is_playing
@@ -57,39 +59,48 @@ pub helper game(given: Challenge) {
   }
 
   fn move_to(wanted: F64) {
-    end = F64(@run.days.size)
     (day_before, was_over) = (@today, @phase == :over)
-    @time = wanted.clamp(0.0, end)
+    @reached = bookmark.toward(@run, wanted)
     if @today != day_before { sound.play_day(@run, @today) }
-    if @time < end or was_over { return }
+    if @today < @run.days.size or was_over { return }
 
     @is_playing = false
-    if @run.is_won() {
+    reward_any_win()
+  }
+
+  fn reward_any_win() {
+    if @is_won {
       saved.keep_win(given, @pattern)
       sound.play_fanfare()
     }
   }
 
   pub fn play_or_pause() {
-    if @phase == :over { @time = 0.0 }
+    if @phase == :over { @reached = bookmark.at_start() }
     @is_playing = not @is_playing
     @was_moved_by_hand = false
   }
 
-  pub fn go_to(date: Int) {
+  fn stop_by_hand() {
     @is_playing = false
     @was_moved_by_hand = true
+  }
+
+  pub fn go_to(date: Int) {
+    stop_by_hand()
     move_to(F64(date))
   }
 
   pub fn select(place: Int) { @selected = place.clamp(0, @pattern.heights.size - 1) }
 
-  // A change takes the month back to its start, since what has been shown is no longer true.
+  // A change leaves the player on their day, so on the month's last day it can win.
   pub fn write(changed: Pattern, place: Int) {
     if changed != @pattern {
-      go_to(0)
+      stop_by_hand()
+      @reached = @reached.after_change()
       @pattern = changed
       saved.keep_draft(given, changed)
+      reward_any_win()
     }
 
     select(place)

@@ -31,6 +31,10 @@ pub fn heights(tab: BrowserTab) -> List<Int> {
   tab.texts(css(".tile .height")).map(text => text.to_int() else panic("a tile has no number"))
 }
 
+pub fn press_all(tab: BrowserTab, keys: Str) {
+  for key in keys.words() { tab.press(key) }
+}
+
 // Writes a list with the buttons alone.
 pub fn write(tab: BrowserTab, wanted: [Int]) {
   while heights(tab).size < wanted.size { tab.click("Add a throw") }
@@ -80,8 +84,10 @@ pub fn refusal(tab: BrowserTab) -> Text {
   tab.texts(css(".reason")).join("")
 }
 
-// Writes a list, and goes straight to the end of its run.
+// Writes a list, and goes straight to the end of its run. It's written at the month's start, where
+// the lists on the way to it can't win.
 pub fn try_list(tab: BrowserTab, wanted: [Int]) {
+  tab.type("Day of the month", "0")
   write(tab, wanted)
   tab.click("Skip to the end")
 }

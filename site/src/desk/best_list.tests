@@ -9,6 +9,9 @@ test "My best list brings back the list behind the medal, as the saved draft" {
   tab = open_tab("/?month=january")
   expect not tab.is_visible("My best list")
   try_list(tab, [4, 2, 4, 2])
+
+  // On the last day, taking two throws off would win the star.
+  tab.type("Day of the month", "30")
   write(tab, [3])
   tab.reload()
   tab.click("My best list")
@@ -17,7 +20,7 @@ test "My best list brings back the list behind the medal, as the saved draft" {
   try_list(tab, [4, 2])
   try_list(tab, [4, 2, 4, 2])
   tab.click("My best list")
-  expect heights(tab) == [4, 2] and today(tab) == 0
+  expect heights(tab) == [4, 2] and today(tab) == 31
   tab.reload()
   expect heights(tab) == [4, 2]
   tab.click("February, not won yet")
@@ -31,7 +34,7 @@ test "it stops a month that's playing, and follows a win in another tab" {
   try_list(other, [4, 2])
   tab.click("My best list")
   wait(1s)
-  expect heights(tab) == [4, 2] and today(tab) == 0 and tab.is_visible("Start the month")
+  expect heights(tab) == [4, 2] and today(tab) == 3 and tab.is_visible("Carry on")
 }
 
 test "it's spent while the editor has that list, and changes nothing" {

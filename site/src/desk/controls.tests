@@ -80,14 +80,14 @@ test "the slider can't get past a double catch, but can go back" {
   expect hands(tab) == ["ball", "melon"] and tab.count(css(".crash")) == 0
 }
 
-test "changing a throw in the middle of the month goes back to planning" {
+test "changing a throw in the middle of the month stops it there" {
   tab = open_tab("/")
   tab.click("Start the month")
   wait(3s)
   tab.click("Raise throw 1")
   wait(1s)
-  expect today(tab) == 0 and tab.count(css(".trail")) == 0
-  expect tab.is_visible("Start the month")
+  expect today(tab) == 9 and tab.is_visible("Carry on")
+  expect spans(tab, ".trail[data-thing=ball]") == [(-1.0, 1.0), (1.0, 5.0), (5.0, 9.0)]
 }
 
 test "a second Enter on Skip leaves the verdict showing" {

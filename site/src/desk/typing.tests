@@ -1,12 +1,8 @@
-import test_tabs { BrowserTab, css, open_tab, wait }
-import ../helpers { Silence, heights, today, write }
+import test_tabs { css, open_tab, wait }
+import ../helpers { Silence, heights, press_all, today, write }
 import ../speaker { Speaker }
 
 with test_tabs, Speaker = Silence {}
-
-fn press_all(tab: BrowserTab, keys: Str) {
-  for key in keys.words() { tab.press(key) }
-}
 
 test "typing writes a list, Enter starts it, and typing again begins a new one" {
   tab = open_tab("/")
@@ -14,7 +10,7 @@ test "typing writes a list, Enter starts it, and typing again begins a new one" 
   wait(1100ms)
   expect heights(tab) == [5, 3, 1] and today(tab) == 3
   press_all(tab, "4 2")
-  expect heights(tab) == [4, 2] and today(tab) == 0
+  expect heights(tab) == [4, 2] and today(tab) == 3
 }
 
 test "the arrows move along the list and change a throw, and a digit types over one" {

@@ -1,0 +1,179 @@
+// Changing the list partway through a month.
+import test_tabs { BrowserTab, css, open_tab, wait }
+import ./helpers { Silence, hands, heights, numbers, press_all, today, try_list, verdict, write }
+import ./speaker { Speaker }
+
+with test_tabs, Speaker = Silence {}
+
+const starred = "January, won with the shortest list"
+
+fn diary(tab: BrowserTab) -> List<Text> { tab.texts(css(".diary .note")) }
+
+fn play_button(tab: BrowserTab) -> Text { tab.texts(css("#play")).join("") }
+
+fn is_on(tab: BrowserTab, date: Int) -> Bool {
+  today(tab) == date and tab.value("Day of the month") == "{date}"
+}
+
+fn in_hand(tab: BrowserTab) -> Text { hands(tab).last() else panic("the month hasn't begun") }
+
+test "raising a throw shows what that does on the same day, and lowering it puts all back" {
+  tab = open_tab("/")
+  tab.type("Day of the month", "10")
+  before = tab.texts(css("main"))
+  expect in_hand(tab) == "ball"
+  expect diary(tab) == ["Brought the melon", "Brought the red ball", ""]
+
+  tab.click("Raise throw 1")
+  raised = tab.texts(css("main"))
+  expect is_on(tab, 10) and verdict(tab)[1] == "You catch the melon, and throw it for 4 days."
+  expect diary(tab) == ["Kept", "Kept", ""] and play_button(tab) == "Carry on"
+  expect hands(tab).join(" ") == "ball melon teapot empty ball melon teapot empty ball melon"
+
+  tab.click("Lower throw 1")
+  expect is_on(tab, 10) and in_hand(tab) == "ball" and tab.texts(css("main")) == before
+
+  tab.drag(css(".page[data-date='1'] .date"), css(".page[data-date='5'] .date"))
+  expect is_on(tab, 10) and in_hand(tab) == "melon" and tab.texts(css("main")) == raised
+}
+
+test "a list that would win earns nothing on the 19th, and Enter carries on to its star" {
+  tab = open_tab("/")
+  tab.set_frame_rate(4)
+  tab.type("Day of the month", "19")
+  press_all(tab, "4 2")
+  expect is_on(tab, 19) and in_hand(tab) == "teapot" and diary(tab) == ["Kept", "Kept", "Kept"]
+  expect tab.is_visible("January, not won yet") and tab.stored(:local, "wins") is none
+
+  tab.press("enter")
+  expect is_on(tab, 19) and play_button(tab) == "Pause"
+  wait(5s)
+  expect verdict(tab)[0] == "A perfect month!" and tab.is_visible(starred)
+}
+
+test "on the last day a change gives its closing words and its star, but the day isn't saved" {
+  // With no month in the address, a reload would go on to the first one that hasn't been won.
+  tab = open_tab("/?month=january")
+  tab.click("Skip to the end")
+  expect verdict(tab)[1] == "You kept 0 of 3 appointments."
+  tab.press("4")
+  expect verdict(tab)[1] == "You kept 3 of 3 appointments, and stood empty-handed on 7 days."
+  expect tab.is_visible("January, not won yet")
+  tab.press("2")
+  expect verdict(tab)[0] == "A perfect month!" and tab.is_visible(starred)
+
+  tab.reload()
+  expect tab.is_visible(starred) and heights(tab) == [4, 2]
+  expect is_on(tab, 0) and play_button(tab) == "Start the month"
+}
+
+test "spoiling a win keeps its star, and My best list brings it back on the same day" {
+  tab = open_tab("/")
+  try_list(tab, [4, 2])
+  tab.click("Add a throw")
+  expect heights(tab) == [4, 2, 3] and is_on(tab, 31) and in_hand(tab) == "ball"
+  expect verdict(tab)[1] == "You kept 2 of 3 appointments." and tab.count(css(".firework")) == 0
+  expect tab.is_visible(starred)
+
+  tab.click("My best list")
+  expect heights(tab) == [4, 2] and is_on(tab, 31) and verdict(tab)[0] == "A perfect month!"
+  expect tab.count(css(".firework")) == 3
+}
+
+test "a change while the month plays stops it on the last whole day" {
+  tab = open_tab("/")
+  tab.set_frame_rate(10)
+  tab.click("Start the month")
+  wait(4300ms)
+
+  // The 12th is at x = 500, and the 13th at 540.
+  expect 500.0 < numbers(tab, ".juggler", "transform")[0] < 540.0
+  tab.click("Raise throw 1")
+  wait(1s)
+  expect is_on(tab, 12) and numbers(tab, ".juggler", "transform")[0] == 500.0
+  expect verdict(tab)[1] == "Nothing comes down, so there's nothing to throw."
+
+  tab.click("Carry on")
+  expect is_on(tab, 12)
+  wait(600ms)
+  expect is_on(tab, 13)
+}
+
+test "mending a double catch leaves the month on its day, ready to carry on" {
+  tab = open_tab("/")
+  tab.set_frame_rate(4)
+  write(tab, [4, 3])
+  tab.click("Start the month")
+  wait(3s)
+  expect is_on(tab, 5) and play_button(tab) == "Watch again"
+  tab.click("Lower throw 2")
+  expect is_on(tab, 5) and verdict(tab)[1] == "You catch the red ball, and throw it for 4 days."
+  expect diary(tab) == ["Kept", "", ""] and play_button(tab) == "Carry on"
+  expect tab.count(css(".crash")) == 0
+}
+
+test "a lucky dip keeps its place too, and another puzzle begins at its start" {
+  tab = open_tab("/?dip=gentle&ticket=0")
+  tab.press("4")
+  expect is_on(tab, 0) and play_button(tab) == "Start the month"
+  tab.type("Day of the month", "3")
+  expect in_hand(tab) == "empty"
+  press_all(tab, "4 1 4")
+  expect heights(tab) == [4, 1, 4] and is_on(tab, 3)
+  expect verdict(tab)[1] == "You catch the melon, and throw it for 4 days."
+
+  tab.click("February, not won yet")
+  expect is_on(tab, 0) and play_button(tab) == "Start the month"
+}
+
+test "a made month is won by a change on its last day, and earns no medal" {
+  tab = open_tab("/?maker")
+  tab.click("Play this month")
+  tab.click("Skip to the end")
+  press_all(tab, "4 2")
+  expect verdict(tab)[0] == "A perfect month!"
+  expect tab.texts(css(".verdict button")) == ["Change this month"]
+  expect tab.is_visible("January, not won yet") and tab.stored(:local, "wins") is none
+}
+
+test "a double catch before my day is shown, and my day outlasts it" {
+  tab = open_tab("/")
+  tab.type("Day of the month", "19")
+  press_all(tab, "4 3")
+  expect is_on(tab, 5) and verdict(tab)[0] == "Double catch on Tuesday the 5th!"
+  expect diary(tab) == ["Dropped everything", "Never reached", "Never reached"]
+  expect play_button(tab) == "Watch again" and tab.is_disabled("Skip to the end")
+
+  tab.click("Skip to the end")
+  write(tab, [2, 3])
+  expect is_on(tab, 3) and verdict(tab)[0] == "Double catch on Sunday the 3rd!"
+  write(tab, [4, 2])
+  expect is_on(tab, 19) and in_hand(tab) == "teapot" and play_button(tab) == "Carry on"
+}
+
+test "pushing the slider against a double catch makes that my day" {
+  tab = open_tab("/")
+  tab.type("Day of the month", "19")
+  press_all(tab, "4 3")
+  tab.type("Day of the month", "25")
+  tab.click("Lower throw 2")
+  expect is_on(tab, 5) and play_button(tab) == "Carry on"
+}
+
+test "Enter at a double catch before my day watches again, and where that stops is my day" {
+  tab = open_tab("/")
+  tab.set_frame_rate(4)
+  tab.type("Day of the month", "19")
+  press_all(tab, "4 3 enter")
+  expect is_on(tab, 0) and play_button(tab) == "Pause"
+  wait(3s)
+  tab.click("Lower throw 2")
+  expect is_on(tab, 5) and play_button(tab) == "Carry on"
+}
+
+test "an edit that changes nothing doesn't stop the month" {
+  tab = open_tab("/")
+  tab.click("Start the month")
+  tab.press("3")
+  expect play_button(tab) == "Pause"
+}
