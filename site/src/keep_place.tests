@@ -177,3 +177,27 @@ test "an edit that changes nothing doesn't stop the month" {
   tab.press("3")
   expect play_button(tab) == "Pause"
 }
+
+// No note but the fanfare's last has this pitch.
+fn fanfares() -> Int {
+  Speaker.ring.calls.count(call => call.args.note.pitch == 1046.5)
+}
+
+test "a change makes no sound, unless it wins" {
+  tab = open_tab("/")
+  tab.click("Skip to the end")
+  notes = Speaker.ring.calls.size
+  press_all(tab, "4 3")
+  expect is_on(tab, 5) and Speaker.ring.calls.size == notes
+  tab.click("Lower throw 2")
+  expect fanfares() == 1 and Speaker.ring.calls.size == notes + 4
+}
+
+test "a change from one winning list straight to another is a win of its own" {
+  tab = open_tab("/")
+  try_list(tab, [4, 2])
+  write(tab, [4, 2, 3, 3])
+  expect verdict(tab)[0] == "Bravo!" and tab.is_visible(starred) and fanfares() == 2
+  tab.click("My best list")
+  expect verdict(tab)[0] == "A perfect month!" and fanfares() == 3
+}

@@ -84,7 +84,8 @@ view StageRow(game: game, aim: aiming, row: Row) {
       if row.has(game.time.round().to_int_clamped(0, 31)) { <Flights game={game} row={row}/> }
       if game.is_won {
         for number, appointment in game.puzzle.appointments if row.has(appointment.date) {
-          <Firework appointment={appointment} number={number} row={row}/>
+          // The key sets them off afresh when one winning list is changed for another.
+          <Firework key={game.pattern} appointment={appointment} number={number} row={row}/>
         }
       }
       <AimedArc aim={aim} row={row}/>
