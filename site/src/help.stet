@@ -9,7 +9,8 @@ pub view Help(on.close) {
     <p>
       "You make one catch and one throw a day. A throw of 4 comes down exactly four days later. "
       "Write a short list of throws, and it repeats all month, whatever is in your hand. "
-      "You can also aim a throw by dragging from its day to a later one."
+      "You can also aim a throw by dragging from its day to a later one. "
+      "Changing the list keeps your place in the month, so you see at once what the change does."
     </p>
     <ul>
       <li>
