@@ -1,6 +1,8 @@
 // Changing the list partway through a month.
-import test_tabs { BrowserTab, css, open_tab, wait }
+import test_tabs { BrowserTab, becomes_true, css, open_tab, wait }
 import ./helpers { Silence, hands, heights, numbers, press_all, today, try_list, verdict, write }
+import ./model { Model }
+import ./rules/year
 import ./speaker { Speaker }
 
 with test_tabs, Speaker = Silence {}
@@ -200,4 +202,119 @@ test "a change from one winning list straight to another is a win of its own" {
   expect verdict(tab)[0] == "Bravo!" and tab.is_visible(starred) and fanfares() == 2
   tab.click("My best list")
   expect verdict(tab)[0] == "A perfect month!" and fanfares() == 3
+}
+
+// A player of January, worked out from the README's rules. `best` is their shortest win so far.
+data Player { list: List<Int> = [3], my_day: Int = 0, best: List<Int>? = none }
+
+fn Player.month(self) -> Model { model.work_out(year.puzzle_for(:january), @list) }
+
+fn Player.day_shown(self) -> Int { min(@my_day, @month().hands.size) }
+
+fn Player.is_at_end(self) -> Bool { @my_day >= @month().hands.size }
+
+fn Player.has_won(self) -> Bool { @my_day == 31 and @month().is_won() }
+
+fn Player.note_any_win(edit self) {
+  if @has_won() and @list.size <= (@best?.size else 7) { @best = @list }
+}
+
+fn Player.stop_on(edit self, date: Int) {
+  @my_day = min(date, @month().hands.size)
+  @note_any_win()
+}
+
+fn Player.change_to(edit self, list: [Int]) {
+  @list = list
+  @note_any_win()
+}
+
+// These win the star, win a tick, miss the diary, leave the hands empty, and crash early and late.
+const lists: List<List<Int>> = [[4, 2], [4, 5, 1, 2], [3], [4], [4, 3], [9, 8]]
+
+type Step =
+  | slide(u8)
+  | skip
+  | type_list(u8)
+  | raise
+  | add_throw
+  | best_list
+  | raise_while_playing
+  | reload
+
+type Steps = List<Step> where it.size <= 12
+
+fn take_step(tab: BrowserTab, edit player: Player, step: Step) {
+  match step {
+    :slide(pick) => {
+      date = Int(pick) % 32
+      if date == player.day_shown() { return }
+      tab.type("Day of the month", "{date}")
+      player.stop_on(date)
+    }
+    :skip => {
+      tab.click("Skip to the end")
+      if not player.is_at_end() { player.stop_on(31) }
+    }
+    :type_list(pick) => {
+      list = lists[Int(pick) % lists.size]
+      tab.focus("Day of the month")
+      for i, height in list {
+        tab.press("{height}")
+        player.change_to(list[..i + 1])
+      }
+    }
+    :raise => {
+      tab.click("Raise throw 1")
+      player.change_to([min(player.list[0] + 1, 14)] + player.list[1..])
+    }
+    :add_throw => {
+      tab.click("Add a throw")
+      if player.list.size < 7 { player.change_to(player.list + [3]) }
+    }
+    :best_list => if copy player.best is some(best) {
+      tab.click("My best list")
+      player.change_to(best)
+    }
+    :raise_while_playing => {
+      from = if player.is_at_end() { 0 } else { player.my_day }
+      tab.click(css("#play"))
+      expect becomes_true(2s, () => today(tab) == from + 1)
+      player.stop_on(from + 1)
+
+      // A 14 can't be raised, so it's typed over.
+      if player.list[0] == 14 { return take_step(tab, edit player, :type_list(0)) }
+      take_step(tab, edit player, :raise)
+    }
+    :reload => {
+      tab.reload()
+      tab.set_frame_rate(4)
+      player.my_day = 0
+    }
+  }
+}
+
+test "after any steps, the day, the words and the medal are as the rules say" (steps: Steps) {
+  set_time_limit(300s)
+  tab = open_tab("/?month=january")
+  tab.set_frame_rate(4)
+  var player = Player {}
+  for step in steps {
+    take_step(tab, edit player, step)
+    day = player.day_shown()
+    expect heights(tab) == player.list and is_on(tab, day)
+    expect hands(tab) == player.month().hands[..day]
+    expect play_button(tab) == match day {
+      0 => "Start the month"
+      _ if player.is_at_end() => "Watch again"
+      else => "Carry on"
+    }
+
+    expect tab.count(css(".verdict.won")) == Int(player.has_won())
+    expect tab.is_visible(match player.best?.size {
+      none => "January, not won yet"
+      some(2) => starred
+      else => "January, won"
+    })
+  }
 }

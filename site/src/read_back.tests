@@ -2,7 +2,9 @@
 import test_tabs { BrowserTab, becomes_true, css, open_blank_tab }
 import time as real_time
 import ./challenge { Challenge }
-import ./helpers { Silence, as_saved, full_december, hands, numbers, spans, store, today, verdict }
+import ./helpers {
+  Silence, as_saved, full_december, hands, numbers, spans, store, today, verdict, write,
+}
 import ./model { Model, Throw }
 import ./rules/calendar { Month }
 import ./rules/lucky_dip { Difficulty, Ticket }
@@ -338,6 +340,32 @@ test "a made month is drawn as the rules say, from last month's throws to the wi
   sitting.check_on(0)
   sitting.check_after(10, 1)
   sitting.check_on(sitting.model.puzzle.month.last_date)
+}
+
+// Changes the list with the buttons, and expects the new one to be shown on a day.
+fn Sitting.check_change(edit self, list: [Int], date: Int) {
+  write(@tab, list)
+  @model = model.work_out(@model.puzzle, list)
+  @check(F64(min(date, @model.hands.size)))
+}
+
+test "after a change, the whole picture is the new list's, on the same day" {
+  set_time_limit(120s)
+  (source, screen) = each(
+    (Source.of_year(:january), Screen.desktop),
+    (Source.lucky(:gentle, 0), Screen.tablet),
+    (Source.made(:six_things), Screen.phone),
+  )
+
+  winner = solution(source)
+  var sitting = sit_down(source, winner, screen)
+
+  // This pauses halfway from the 23rd to the 24th.
+  sitting.check_after(22, 2)
+  sitting.check_change([5], 23)
+  sitting.check_change([5, 4], 23)
+  expect sitting.model.hands.size < 23
+  sitting.check_change(winner, 23)
 }
 
 // Most lists crash within days, so some are chosen from those that keep everything up.

@@ -122,6 +122,26 @@ test "in any window, the controls stay still at a win, and at the last win of th
   expect tab.is_visible("That's the whole year juggled, with 12 of 12 stars.")
 }
 
+test "the controls stay still as changes on the last day go from verdict to verdict" {
+  set_time_limit(120s)
+  (width, height, most_covered) = each(windows.filter(window => window.0 is 320 | 640 | 1000))
+  tab = crowded_december(width, height)
+  for key in "9 7 5 3 1".words() { tab.press(key) }
+
+  // Each list has its own places, since the sentence about its average may take a second line.
+  tab.focus("Throw 1")
+  winning = watch(tab, width, height, most_covered)
+  tab.press_in("Throw 1", "down")
+  crashing = watch(tab, width, height, none)
+
+  tab.press_in("Throw 1", "up")
+  tab.type("Day of the month", "31")
+  tab.press_in("Throw 1", "down")
+  crashing.check("Double catch on Thursday the 9th!")
+  tab.press("up")
+  winning.check("A perfect month!")
+}
+
 test "the slider is at least 100 pixels long, and the start button's words still fit" {
   set_time_limit(120s)
   tab = crowded_december(320, 740)
