@@ -6,6 +6,7 @@ import ./rules/calendar { Month }
 import ./rules/medals { Medal, better_of, list_for_medal, medal_for }
 import ./rules/pattern { Pattern }
 import ./rules/puzzle { Puzzle }
+import ./rules/run { play }
 import ./rules/year
 
 // A list for each challenge, by its id.
@@ -66,6 +67,9 @@ pub fn best_of(challenge: Challenge) -> Pattern? {
 }
 
 pub fn keep_win(challenge: Challenge, pattern: Pattern) {
+  // A list that loses could take the place of the one behind a medal.
+  require play(challenge.puzzle, pattern).is_won()
+
   if challenge.origin != :year { return }
 
   @wins.change(it => {
