@@ -149,6 +149,10 @@ These hold for every puzzle and every list.
   just when its day has come and it wasn't. It's only cut off once the run has ended before it.
 - Changing, adding or removing a throw leaves the others as they were. Which edit a key, a button or
   a drag makes is only tested.
+- The place that's worked out after a change is the last whole day of the one before it. Whatever the
+  list, that day is the one to show, unless the run has a double catch sooner, and then that is.
+- A place counts as a win just when the list wins and the day that's shown is the month's last. That
+  a list wins is also checked each time that it's saved for a medal.
 - A month has a medal just when the list that's saved for it wins. After a win, the list that's
   chosen to keep is a winning one, and earns the better of the old medal and the new.
 - A list is chosen for "My best list" just when there's a medal. It's the saved one, it wins, and it
@@ -191,6 +195,9 @@ panics or never ends.
   of calendar, two made months, and a sample of lucky dips, lists and moments, on and between days.
 - The page's other words, and its controls, saving and choice of notes. Page tests compare them with
   answers that were worked out by hand.
+- That each kind of change keeps your place, stops the month and saves a win, and that nothing of the
+  old list is still drawn. keep_place.tests also compares random steps in January with a separate
+  model, and read_back.tests reads the whole picture back after changes.
 - The maker's fields, marks, calendar and saving, and that a bad address saves nothing. Its verdict
   is also compared with a separate model that tries every list, for months of two or three things.
 - That tags and captions don't overlap at 1280, 800 and 360 wide, that the arcs clear the title, and
@@ -203,8 +210,9 @@ panics or never ends.
 - That the weekdays are those of 2027.
 
 The verdict's speed was measured by hand. For the fullest month it took under 0.1 s, and under 0.3 s
-with the processor slowed four times. How it looks was checked by eye. Nobody has listened to the
-sound, or tried a screen reader.
+with the processor slowed four times. A change on that month's last day was drawn in under 0.1 s even
+then. How it looks was checked by eye, and that a second win restarts the fireworks by hand. Nobody
+has listened to the sound, or tried a screen reader.
 
 ## The code
 
