@@ -136,56 +136,60 @@ in a message is refused, and isn't taken for a smaller puzzle. The maker itself 
 
 ## What's proved
 
-These hold for every puzzle and every list.
+The proofs are about the answers that the page works out, for every puzzle and every list that a
+player can write. The steps on either side of those answers are only tested: turning a key, a click or
+a drag into a change, drawing an answer or putting it into words, and saving it. No proof rules out a
+panic, or a call that never ends. REVIEWS.md has the bugs that a review found.
 
-- All four rules hold of the run that's worked out, and only a double catch ends one early.
-- A run counts as won just when one thing lands on every day and every appointment is kept.
-- At any moment of a replay, even between two days, the drawing is handed each of the month's things
-  once, on the flight that it's making then. It's also handed just the flights that have landed, and
-  what was in hand on each day so far.
-- A flight's curve is given the days of its throw and its landing as its ends, however long it is.
-  Working out its points is only tested. When the calendar wraps, each date is in just one row.
-- An appointment is marked kept just when its day has come and its thing was in hand, and missed
-  just when its day has come and it wasn't. It's only cut off once the run has ended before it.
-- Changing, adding or removing a throw leaves the others as they were. Which edit a key, a button or
-  a drag makes is only tested.
-- The place that's worked out after a change is the last whole day of the one before it. Whatever the
-  list, that day is the one to show, unless the run has a double catch sooner, and then that is.
-- A place counts as a win just when the list wins and the day that's shown is the month's last. That
-  a list wins is also checked each time that it's saved for a medal.
-- A month has a medal just when the list that's saved for it wins. After a win, the list that's
-  chosen to keep is a winning one, and earns the better of the old medal and the new.
-- A list is chosen for "My best list" just when there's a medal. It's the saved one, it wins, and it
-  earns that medal. Leaving the button out of a lucky dip or a made month is only tested.
-- The sentence about last month is made from all the puzzle's arrivals and no others, in order of
-  date, and every run begins with those landings. Putting them into words is only tested.
+**Playing a month**
+
+- Every run keeps the four rules, and only a double catch ends one early.
+- A run is won just when one thing lands on every day and every appointment is kept.
 - The closing words are "Bravo!" or "A perfect month!" just when the run was won.
-- The list behind the hints wins. That's because the search plays each list before it offers it.
-- If any list wins then the search finds one, and no shorter list wins.
-- A win gets the star just when no shorter list would have won.
-- A list can only win if its average is the number of things.
-- The maker finds that a month can be juggled just when some list wins it. No shorter list wins than
-  the length that it gives, and its count is that of the different winning lists of that length.
-- It blames the first landings just when no list catches one thing a day.
-- When it blames an appointment, some list catches one thing a day and keeps all the earlier ones, and
-  no such list keeps that day's too. It offers just the things that such a list has in hand that day.
-  With any of them in that appointment, and the later ones dropped, the month can be won.
-- Occasions make no difference to any of that. Putting the verdict into words is only tested, except
-  that "This month can be juggled." is said of just that finding.
-- A fault is found just when a month breaks a limit. Which entry gets the mark, and its reason, are
-  only tested. Counting characters and knowing spaces are left to Stet's unicode library.
-- Reading the query that's written for any month gives back exactly that month. Its trip through the
-  clipboard and the browser is only tested.
-- A made month's address opens just when its month can be read, is within the limits and can be won.
-  That's because it's checked each time. What's opened is that month.
-- The diary is made from all the appointments and no others, in order of date.
-- The room that a caption is given stays in its row, and stops halfway to any other tag. Keeping the
-  words inside that room is only tested.
+- At any moment, even between two days, each thing is on just one flight, and it's the right one. The
+  flights that have landed, and what was in hand on each day so far, are right too.
+- Once its day has come, an appointment is kept if its thing was in hand, and missed if it wasn't.
+  It's "Never reached" only when the run has ended before it.
+- The diary has all the appointments and no others, in order of date. The same goes for the first
+  landings in the sentence about last month, and every run begins with those landings.
 
-The proofs stop at the functions that work these answers out, which are in site/src/rules,
-challenge.stet, wording.stet, maker/reasons.stet, picture/curves.stet and picture/layout.stet. They
-don't cover what the page passes to those functions or draws from their answers, nor a call that
-panics or never ends.
+**Changing the list**
+
+- Changing, adding or removing a throw leaves the others as they were.
+- A change keeps your day, or the earlier day if you were between two. If the new list has a double
+  catch before your day, you get that day instead.
+- A list counts as a win just when it wins the month and you're on the month's last day.
+
+**Hints and medals**
+
+- If any list wins, the hints have one that does, and no shorter list wins.
+- A list can only win if its average is the number of things.
+- A month has a medal just when the list that's saved for it wins. That medal is the star just when no
+  shorter list would have won.
+- After a win, the list to keep is a winning one, and earns the better of the old medal and the new.
+- One of the twelve months has a best list just when it has a medal. It's the saved list, it wins, and
+  it earns that medal.
+
+**Making a month**
+
+- The maker finds a fault just when a month breaks a limit. Counting characters and knowing spaces are
+  left to Stet's unicode library.
+- It says that a month can be juggled just when some list wins it. The length that it gives is the
+  shortest that wins, and its count of the winning lists of that length is exact.
+- It blames the first landings just when no list catches one thing a day.
+- Otherwise it blames the earliest appointment that can't be kept along with all the earlier ones,
+  while catching one thing a day. It offers just the things that could be in hand then instead. Take
+  any of them and drop the later appointments, and the month can be won.
+- Occasions make no difference to whether a month can be juggled, or to what's blamed.
+- The address that the maker writes reads back as exactly the month that was made.
+- Once a month has been read from an address, it's accepted just when it's within the limits and can
+  be won. That's checked each time.
+
+**The picture**
+
+- A flight's curve is given the right days to begin and end on, however long it is.
+- When the calendar wraps, each date is in just one row.
+- The room for a caption stays in its row, and goes at most halfway to any other tag there.
 
 ## What's only tested
 
@@ -195,11 +199,16 @@ panics or never ends.
   of calendar, two made months, and a sample of lucky dips, lists and moments, on and between days.
 - The page's other words, and its controls, saving and choice of notes. Page tests compare them with
   answers that were worked out by hand.
+- That the page saves the list that was chosen to keep, and that a lucky dip or a made month has no
+  medal or "My best list". That a list wins is checked each time that it's saved for a medal.
 - That each kind of change keeps your place, stops the month and saves a win, and that nothing of the
   old list is still drawn. keep_place.tests also compares random steps in January with a separate
   model, and read_back.tests reads the whole picture back after changes.
-- The maker's fields, marks, calendar and saving, and that a bad address saves nothing. Its verdict
-  is also compared with a separate model that tries every list, for months of two or three things.
+- The maker's fields, calendar and saving, and which entry it marks and why. Its verdict is also
+  compared with a separate model that tries every list, for months of two or three things.
+- That an address survives the clipboard and the browser, and then opens the game. That one which was
+  written by hand is read rightly, that one which was cut short is refused, and that a bad one saves
+  nothing.
 - That tags and captions don't overlap at 1280, 800 and 360 wide, that the arcs clear the title, and
   the slider's length.
 - That an unreadable saved list costs no other, for 15 kinds of damage.
@@ -207,7 +216,7 @@ panics or never ends.
 - That each of the twelve months, and 600 sampled lucky dips, can be won and has just one shortest
   solution. That making up a dip comes to an end is only tested too. All 300,000 dips passed that
   test in a run by hand, and none took more than 11 tries to make.
-- That the weekdays are those of 2027.
+- That the weekdays and the months' lengths are those of 2027.
 
 The verdict's speed was measured by hand. For the fullest month it took under 0.1 s, and under 0.3 s
 with the processor slowed four times. A change on that month's last day was drawn in under 0.1 s even
@@ -224,6 +233,9 @@ has listened to the sound, or tried a screen reader.
 | picture/ | The SVG: the calendar, the arcs, the things and the juggler |
 | desk/ | The list's editor, the controls, the verdict and the diary |
 | maker/ | The maker's fields, calendar and verdict, and the buttons that lead to it and from it |
+
+The claims are in rules/, challenge.stet, wording.stet, maker/reasons.stet, picture/curves.stet and
+picture/layout.stet.
 
 It uses Stet's look, icons, dialog, menus, toasts, tooltips and key caps. It leaves these parts:
 
