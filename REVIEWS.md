@@ -52,3 +52,66 @@ None of these breaks a rule.
 - **Should an occasion have to be visible?** One that's just a zero-width space is accepted.
 - **Should an address have a greatest length?** Eight occasions of 20 family emoji are allowed, and make
   one of 12,000 characters. It's more than some hosts accept, though I didn't try one.
+
+## 2027-01-09, a second review, at ff73ab6
+
+The code hasn't changed, so the three bugs above still stand. I tried the built site in Chromium,
+where that review didn't look.
+
+- The sound, by measuring its signal: a whole month, a losing change, a muted win, and a first touch.
+- Whether the day stays in sight in some 20 sizes of window, most of them short, and turning a phone
+  during play.
+- Pinch zoom, larger default fonts, dark mode, forced colors, the names that a screen reader is given,
+  and whether Tab ever puts the focus under the dock.
+- Digits typed in the help and in the menu, dragging the slider past a double catch, typing or
+  right-clicking during a drag, double taps on the buttons that lead elsewhere, and leaving during play.
+- An input method, undo and right-to-left text in occasions, a six-thing month that needs 7 numbers,
+  and a win in a page that Back had restored after another tab won.
+
+I found no wrong verdict, and no lost medal. I didn't try a real phone, another browser or a screen
+reader, and I didn't listen.
+
+### Bugs, worst first
+
+1. **In a short window, the calendar is behind the controls for the whole month.**
+   - Input: open `/` at 960 by 540, with a mouse or touch, and type `4` `2` Enter.
+   - Right: the juggler's day is in sight, as it is at 960 by 720. SPEC.md has the arcs rise over the
+     calendar, and the ticket wants to see a change on it at once. There's room for it above the dock.
+   - Seen: the page scrolls to show the sky and the juggler, and on all 31 days no date, thing in hand
+     or tag can be seen. The dock begins 327 pixels down, and the calendar at 342. Scroll to it by
+     hand, and the page hides it again when the juggler reaches the next row. The slider does the
+     same. It's also wholly hidden at 911 by 512 and 600 by 560, and partly at 960 by 600 and
+     853 by 533.
+2. **If the first touch is on the slider, all its notes sound later, in one blast.**
+   - Input: open `/` in a fresh browser, on a touch screen of 390 by 844. Before any tap, slide the
+     slider to the 31st. Then tap "Watch again".
+   - Right: the 1st's note alone, which peaks at 0.09 of full volume. Notes that couldn't sound on
+     their own day shouldn't sound on another.
+   - Seen: the slide is silent, and the tap plays its 27 notes together. The signal peaks at **2.21**
+     of full volume, which is 13 times the peak of a whole won month with its fanfare, and more than a
+     speaker can be sent. Sliding to the 18th and tapping "Carry on" gave 1.18. After any earlier tap,
+     the same slide peaks at 0.17.
+3. **A larger default font pushes "How to play" and the mute button out of the window.**
+   - Input: set the browser's font size to 20 pixels, and open `/` at 1280 by 800.
+   - Right: the page fits the window's width, and the slider is at least 100 pixels long, as README.md
+     says.
+   - Seen: the page is 1,515 wide, and those buttons can only be reached by scrolling sideways. It
+     overflows at 1366 and 1440 too. At 360 wide the slider is 98 pixels long, or 45 with a font of 24.
+4. **A right-to-left caption loses its beginning, and not its end.** This is slight.
+   - Input: in the maker, have appointments on the 11th to the 14th, with `عيد ميلاد أمي` on the 13th,
+     and play the month at 1000 by 740.
+   - Right: the caption is cut short, as README.md says, so it begins with `عيد`.
+   - Seen: it has just the last two letters, `مي`, and "…". Hebrew does the same. The diary is right.
+5. **"Back to the calendar" can open a month that's already won.** This is slight too.
+   - Input: in a fresh browser, open `/?month=smarch`, follow "Back to the calendar", and win January
+     with `4` `2`. Press the browser's Back, and follow that link again.
+   - Right: February, since README.md says that an address with no month opens the first that hasn't
+     been won.
+   - Seen: January. A reload of the same address gives February.
+
+### For the owner to decide
+
+- **Should a sideways swipe move the calendar once it's zoomed in?** On a touch screen of 844 by 390,
+  pinch to zoom in, and swipe along the dates to see more of them. The view doesn't move. A swipe to
+  the right aims a throw instead, which turned 4 2 into 13 2 and saved it as the draft, with no undo.
+- **Should `/index.html` open the game?** It says "There's no month at this address."
