@@ -1,5 +1,5 @@
 import test_tabs { css, open_tab }
-import ./helpers { Silence, heights, refusal, try_list, verdict, write }
+import ./helpers { Silence, heights, press_all, refusal, try_list, verdict, write }
 import ./speaker { Speaker }
 
 with test_tabs, Speaker = Silence {}
@@ -23,6 +23,15 @@ test "winning a lucky January earns nothing for the real one, and offers another
   tab.click("Draw another")
   expect tab.count(css(".flying")) == 4 and tab.is_visible("Start the month")
   expect not tab.address().ends_with("=2027")
+}
+
+test "a longer win is promised a perfect month, and saves no medal" {
+  tab = open_tab("/?dip=gentle&ticket=0")
+  press_all(tab, "4 1 4 4 1 4")
+  tab.click("Skip to the end")
+  expect verdict(tab)
+    == ["Bravo!", "Every appointment kept. For a perfect month, do it with 3 numbers."]
+  expect tab.stored(:local, "wins") is none
 }
 
 test "each ticket keeps its own list" {

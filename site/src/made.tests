@@ -19,7 +19,8 @@ test "any shortest list makes a perfect month, and the diary is in order of date
   }
 
   try_list(tab, [4, 2, 3, 4, 4, 1])
-  expect verdict(tab) == ["Bravo!", "Every appointment kept. For the star, do it with 4 numbers."]
+  expect verdict(tab)
+    == ["Bravo!", "Every appointment kept. For a perfect month, do it with 4 numbers."]
   try_list(tab, [4, 2])
   expect verdict(tab) == ["Not quite.", "You kept 3 of 4 appointments."]
 }
@@ -61,6 +62,13 @@ test "one number and one appointment aren't plural" {
   expect verdict(tab)[1].ends_with("do it with 1 number.")
   try_list(tab, [4, 2])
   expect verdict(tab)[1] == "You kept 0 of 1 appointment."
+}
+
+test "a longer win is promised a perfect month, and saves no medal" {
+  tab = open_tab("/?first=1-ball&first=2-melon&diary=5-ball-lunch&made=january")
+  try_list(tab, [2, 2])
+  expect verdict(tab)[1] == "Every appointment kept. For a perfect month, do it with 1 number."
+  expect tab.stored(:local, "wins") is none
 }
 
 test "the fullest month can be won" {
