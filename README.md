@@ -54,6 +54,8 @@ The brief left the rest open, and it's decided as follows.
   month. It gives the list that's kept for that medal, which wins the month and earns that medal.
   Like any edit, that keeps your place and is saved as the draft. If the editor already has that
   list, nothing changes.
+- A win with a longer list says how short a list can be. One of the twelve months offers "the star"
+  for that, and a lucky dip or a made month offers "a perfect month", since it has no medal.
 - There's no general undo. A digit that's typed outside the list begins a new one, and if two tabs
   edit the same month, the later edit is the one that's kept.
 - A saved list that can't be read costs only its own puzzle's medal or draft, and the others outlast

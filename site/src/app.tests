@@ -30,6 +30,7 @@ test "the help opens and closes, and digits that are typed over it leave the lis
   expect tab.has_text(css("dialog"), "A double catch ends the month")
   expect tab.has_text(css("dialog"), "Make a month sets a puzzle from your own diary")
   expect tab.has_text(css("dialog"), "Changing the list keeps your place in the month")
+  expect tab.has_text(css("dialog"), "Only the twelve months have stars")
   tab.press("5")
   tab.press("escape")
   expect tab.count(css("dialog")) == 0 and tab.texts(css(".tile")) == ["3"]

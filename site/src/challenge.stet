@@ -7,6 +7,9 @@ import ./rules/year
 
 pub type Origin = year | dip(Difficulty) | made
 
+// Only the twelve months have medals.
+pub fn Origin.has_medal(self) -> Bool { self == :year }
+
 // `id` is what its lists are saved under.
 pub data Challenge { id: Text, title: Text, introduction: Text, puzzle: Puzzle, origin: Origin }
 

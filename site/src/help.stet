@@ -30,7 +30,7 @@ pub view Help(on.close) {
     </ul>
     <p>
       "Win with the shortest list for a star. Real jugglers write their tricks this way, and call "
-      "it siteswap."
+      "it siteswap. Only the twelve months have stars."
     </p>
     <p>
       <b>"Make a month "</b>

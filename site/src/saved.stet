@@ -59,9 +59,8 @@ pub fn keep_draft(challenge: Challenge, pattern: Pattern) {
   @drafts.change(it => it.patterns[challenge.id] = pattern)
 }
 
-// Only the months of the year have medals.
 pub fn best_of(challenge: Challenge) -> Pattern? {
-  if challenge.origin != :year { return none }
+  if not challenge.origin.has_medal() { return none }
 
   list_for_medal(challenge.puzzle, @wins.value.patterns.get(challenge.id))
 }
@@ -70,7 +69,7 @@ pub fn keep_win(challenge: Challenge, pattern: Pattern) {
   // A list that loses could take the place of the one behind a medal.
   require play(challenge.puzzle, pattern).is_won()
 
-  if challenge.origin != :year { return }
+  if not challenge.origin.has_medal() { return }
 
   @wins.change(it => {
     it.patterns[challenge.id] = better_of(challenge.puzzle, it.patterns.get(challenge.id), pattern)

@@ -111,7 +111,7 @@ pub fn day_report(run: Run, day: Day) -> Report {
 }
 
 // How a whole run turned out. `shortest` is the length of the shortest list that wins.
-pub fn final_report(run: Run, shortest: Int) -> Report {
+pub fn final_report(run: Run, shortest: Int, has_medal: Bool) -> Report {
   claim (result.headline == "A perfect month!")
     == (run.is_won() and run.pattern.heights.size <= shortest)
   claim (result.headline == "Bravo!") == (run.is_won() and run.pattern.heights.size > shortest)
@@ -127,7 +127,8 @@ pub fn final_report(run: Run, shortest: Int) -> Report {
   }
 
   if run.pattern.heights.size > shortest {
-    detail = "Every appointment kept. For the star, do it with {numbers(shortest)}."
+    prize = if has_medal { "the star" } else { "a perfect month" }
+    detail = "Every appointment kept. For {prize}, do it with {numbers(shortest)}."
     return Report { headline: "Bravo!", detail }
   }
 

@@ -7,7 +7,7 @@ expect [0, 32, 41, 111].map(date => ordinal(date)).join(" ") == "0th 32nd 41st 1
 
 test "three things that come down together are all named" {
   crash = play(year.puzzle_for(:january), Pattern { heights: [3, 2, 1] })
-  expect final_report(crash, 2).detail
+  expect final_report(crash, 2, true).detail
     == "Down came the red ball (thrown on the 1st), the melon (thrown on the 2nd)"
       + " and the teapot (thrown on the 3rd) together."
 }

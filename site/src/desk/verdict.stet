@@ -18,7 +18,7 @@ pub view Verdict(game: game) {
     :planning => @goal
     :playing => Report { headline: "Up they go…", detail: "" }
     :paused => game.run.day(game.today).map(day => wording.day_report(game.run, day)) else @goal
-    :over => wording.final_report(game.run, @shortest)
+    :over => wording.final_report(game.run, @shortest, game.origin.has_medal())
   }
 
   <div class="verdict" class.won={game.is_won} class.lost={game.phase == :over and not game.is_won}>
