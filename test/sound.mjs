@@ -10,25 +10,44 @@ function listen() {
     constructor() {
       super();
       window.audio = this;
-      this.meter = new AnalyserNode(this, { fftSize: 16384 });
+      this.output = new GainNode(this);
+      this.listenAfresh();
       const samples = new Float32Array(this.meter.fftSize);
       setInterval(() => {
         this.meter.getFloatTimeDomainData(samples);
         heard.peak = Math.max(heard.peak, ...samples.map(Math.abs));
       }, 50);
     }
+
+    listenAfresh() {
+      this.meter = new AnalyserNode(this, { fftSize: 16384 });
+      this.output.connect(this.meter);
+      heard.peak = 0;
+    }
+
+    // As in a phone call, the page can't get the audio back until `endInterruption` is called.
+    interrupt() {
+      this.interruption = new Promise(end => (this.endInterruption = end));
+      return this.suspend();
+    }
+
+    async resume() {
+      await this.interruption;
+      return super.resume();
+    }
   };
 
   const connect = AudioNode.prototype.connect;
   AudioNode.prototype.connect = function (to) {
-    if (to === audio.destination) connect.call(this, audio.meter);
+    if (to === audio.destination) connect.call(this, audio.output);
     if (this instanceof OscillatorNode) this.onended = () => heard.pitches.push(Math.round(this.frequency.value));
     return connect.call(this, to);
   };
 }
 
-async function openPhone(tab) {
-  await tab.send("Page.addScriptToEvaluateOnNewDocument", { source: `(${listen})()` });
+async function openPhone(tab, heights = [3]) {
+  await tab.runOnLoad(listen);
+  await tab.saveDraft("january", heights);
   await tab.resize(390, 844, true);
   await tab.visit("/?month=january");
 }
@@ -41,6 +60,9 @@ async function slideTo(tab, date) {
   for (let day = 1; day <= date; day++) await tab.touch("touchMove", point(day));
   await tab.touch("touchEnd");
   await tab.until(day => document.querySelector("input").value == day, date);
+
+  // A tap straight after a slide may only stop its fling.
+  await sleep(1000);
 }
 
 // With the list 3, January's days take these in turn.
@@ -57,7 +79,77 @@ async function expectOneNoteADay(tab, firstDate) {
   assert.deepEqual(pitches.slice(0, 4), [0, 1, 2, 3].map(i => notes[(firstDate - 1 + i) % 3]));
 }
 
+// These run in the page, and aren't gestures. Between them they call for every kind of note.
+function setDays(...dates) {
+  const slider = document.querySelector("input[type=range]");
+  for (const date of dates) {
+    slider.value = date;
+    for (const name of ["input", "change"]) slider.dispatchEvent(new Event(name, { bubbles: true }));
+  }
+}
+
+async function playForTwoDays() {
+  document.querySelector("#play").click();
+  while (document.querySelector("input").value < 3) await new Promise(requestAnimationFrame);
+  document.querySelector("#play").click();
+}
+
+const sounds = {
+  "a slide with empty hands and a chime": [[4], tab => tab.run(setDays, 2, 3, 4, 5)],
+  "a double catch": [[4, 3], tab => tab.run(setDays, 5)],
+  "a fanfare": [[4, 2], tab => tab.run(setDays, 31)],
+  "playing": [[3], tab => tab.run(playForTwoDays)],
+};
+
+async function startAudio(tab) {
+  await tab.tap("h1");
+  await tab.run(setDays, 1);
+  await tab.until(() => heard.peak > 0);
+}
+
+// Each takes the steps that make a sound, and leaves the audio stopped.
+const stoppages = {
+  async "before any tap"(_tab, makeSound) { await makeSound(); },
+
+  async "during an interruption"(tab, makeSound) {
+    await startAudio(tab);
+    await tab.run(() => audio.interrupt());
+    await makeSound();
+  },
+
+  async "cut off by an interruption"(tab, makeSound) {
+    await startAudio(tab);
+    await makeSound();
+    await tab.run(() => audio.interrupt());
+  },
+};
+
+async function expectNothingHeldBack(tab, heights, makeSound, stop) {
+  await openPhone(tab, heights);
+  await stop(tab, () => makeSound(tab));
+  await sleep(400);
+  assert.equal(await tab.run(() => audio.state), "suspended");
+
+  await tab.tap("h1");
+  await tab.run(() => { audio.listenAfresh(); audio.endInterruption?.(); return audio.resume(); });
+  await sleep(500);
+  assert.equal(await tab.run(() => heard.peak), 0, "something sounded after its time");
+
+  // The next note that's due does sound.
+  await tab.run(setDays, 2);
+  await tab.until(() => heard.peak > 0.05);
+}
+
+const everyStoppage = Object.entries(stoppages).flatMap(([when, stop]) =>
+  Object.entries(sounds).map(([what, [heights, makeSound]]) => [
+    `${what}, ${when}, never sounds later`,
+    tab => expectNothingHeldBack(tab, heights, makeSound, stop),
+  ]),
+);
+
 await check({
+  ...Object.fromEntries(everyStoppage),
+
   async "starting the month gives one note a day, from the 1st"(tab) {
     await openPhone(tab);
     await expectOneNoteADay(tab, 1);
@@ -66,7 +158,6 @@ await check({
   async "after a silent slide to the 31st, watching again sounds just the same"(tab) {
     await openPhone(tab);
     await slideTo(tab, 31);
-    await sleep(1000);
     await expectOneNoteADay(tab, 1);
   },
 

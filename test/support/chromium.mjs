@@ -54,8 +54,21 @@ class Tab {
     return reply.result.value;
   }
 
+  runOnLoad(code, ...args) {
+    return this.send("Page.addScriptToEvaluateOnNewDocument", { source: `(${code})(...${JSON.stringify(args)})` });
+  }
+
+  saveDraft(id, heights) {
+    const drafts = JSON.stringify({ patterns: { [id]: { heights } } });
+    return this.runOnLoad(text => localStorage.setItem("drafts", text), drafts);
+  }
+
   async until(condition, ...args) {
-    while (!(await this.run(condition, ...args))) await sleep(20);
+    const deadline = Date.now() + 20_000;
+    while (!(await this.run(condition, ...args))) {
+      if (Date.now() > deadline) throw new Error(`This never came true: ${condition}`);
+      await sleep(20);
+    }
   }
 
   settle() { return this.run(() => new Promise(done => requestAnimationFrame(() => requestAnimationFrame(done)))); }
@@ -95,7 +108,7 @@ export async function check(checks) {
     { stdio: ["ignore", "ignore", "ignore", "pipe", "pipe"] },
   );
   const send = connect(browser);
-  setTimeout(() => { console.error("The checks never finished."); process.exit(1); }, 300_000).unref();
+  setTimeout(() => { console.error("The checks never finished."); process.exit(1); }, 180_000).unref();
 
   for (const [title, steps] of Object.entries(checks)) {
     const { browserContextId } = await send("Target.createBrowserContext");
