@@ -63,6 +63,18 @@ The brief left the rest open, and it's decided as follows.
 - Tags and their captions never overlap. A caption without room is cut short with "…".
 - No arc passes behind the month's title or its sentence, and the slider is at least 100 pixels long.
 
+## The window and the sound
+
+These must always hold.
+
+1. A note sounds when it's due, or not at all.
+
+The other rules are these.
+
+- A browser allows no sound before the first tap, click or key, so a first slide of a finger is
+  silent. A note waits at most 0.15 s for the audio to start, and an interruption such as a call
+  drops whatever was still to sound.
+
 ## Keeping your place
 
 These must always hold.
