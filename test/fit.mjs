@@ -3,18 +3,36 @@
 import assert from "node:assert/strict";
 import { check } from "./support/chromium.mjs";
 
-// This runs in the page, and lists whatever doesn't fit.
+// This runs in the page, and lists whatever doesn't fit. The picture scales as a whole, so its
+// words are left out.
 function misfits() {
   const { clientWidth, scrollWidth } = document.documentElement;
   const faults = scrollWidth > clientWidth ? [`the page is ${scrollWidth} wide`] : [];
-  for (const control of document.querySelectorAll(".masthead :is(a, button)")) {
-    const { left, right } = control.getBoundingClientRect();
-    if (left < 0 || right > clientWidth) faults.push(`${control.ariaLabel ?? control.textContent} is out of sight`);
-  }
-
   const slider = document.querySelector("input[type=range]")?.getBoundingClientRect();
   if (slider?.width < 100) faults.push(`the slider is ${Math.floor(slider.width)} long`);
-  return faults;
+
+  const nameOf = element => `"${(element.ariaLabel ?? element.textContent).slice(0, 20)}"`;
+  const isHidden = element => element && (getComputedStyle(element).clipPath !== "none" || isHidden(element.parentElement));
+  for (const element of document.querySelectorAll("body *:not(svg, svg *, option, .sr-only, .sr-only *)")) {
+    const { left, right, width } = element.getBoundingClientRect();
+    if (width === 0 || isHidden(element)) continue;
+    if (left < -0.5 || right > clientWidth + 0.5) faults.push(`${nameOf(element)} is out of sight`);
+
+    // A field scrolls its own text, a medal hangs over its link, and the maker's marks bleed.
+    const mayOverhang = element.matches("input, select, .strip, nav, nav a, .maker section, .opening");
+    if (!mayOverhang && element.scrollWidth > element.clientWidth + 1 && element.clientWidth > 0) {
+      faults.push(`${nameOf(element)} is too wide for its box`);
+    }
+  }
+
+  return faults.slice(0, 4);
+}
+
+// This runs in the page too.
+function wordSizes() {
+  return [...document.querySelectorAll("body *:not(svg, svg *)")]
+    .filter(element => [...element.childNodes].some(node => node.nodeValue?.trim()))
+    .map(element => parseFloat(getComputedStyle(element).fontSize));
 }
 
 async function expectToFit(tab, fonts, windows) {
@@ -37,7 +55,90 @@ const opening = address => async tab => {
   await expectToFit(tab, [16], [[320, 640], [320, 480], [390, 480]]);
 };
 
+// Every font, at widths that change with it so that they cover the range between them. Each is
+// tried as a phone or a desktop, and tall enough for a dock or not.
+async function expectAlwaysToFit(tab) {
+  for (let font = 16; font <= 24; font++) {
+    const widths = [320, 330 + font, 20 * font, 24 * font, 30 * font, 640, 40 * font, 1000, 63 * font, 1280, 80 * font];
+    await expectToFit(tab, [font], widths.map((width, i) => [width, (i + font) % 2 ? 480 : 800, (i + font) % 3 === 0]));
+  }
+}
+
+const click = (tab, selector, text = "") => tab.run((selector, text) => {
+  [...document.querySelectorAll(selector)].find(each => each.textContent.includes(text)).click();
+}, selector, text);
+
+const things = ["1-trumpet", "2-piano", "3-cat", "4-boot", "5-cake", "6-ball"];
+const diary = ["9-boot", "13-piano", "17-piano", "23-cake", "24-boot", "25-cat", "26-piano", "31-trumpet"];
+const fullestMonth = "/?" + [
+  ...things.map(each => `first=${each}`),
+  ...diary.map(each => `diary=${each}-${"W".repeat(20)}`),
+  "made=december",
+].join("&");
+
+// Each sets up a screen at its most crowded.
+const screens = {
+  async "a long list, with its hint, its medal and a double catch"(tab) {
+    await tab.runOnLoad(() => localStorage.setItem("wins", '{"patterns":{"december":{"heights":[9,7,5,3,1]}}}'));
+    await tab.saveDraft("december", [14, 13, 12, 11, 10, 14, 14]);
+    await tab.visit("/?month=december");
+    await click(tab, ".hint button");
+    await click(tab, ".skip");
+  },
+
+  async "the fullest made month, won, with its hint"(tab) {
+    await tab.visit(fullestMonth);
+    for (const [place, height] of [10, 11, 9, 3, 3, 4, 2].entries()) {
+      if (place > 0) await click(tab, "[aria-label='Add a throw']");
+      const change = `[aria-label='${height > 6 ? "Raise" : "Lower"} throw ${place + 1}']`;
+      for (let i = 0; i < Math.abs(height - 6); i++) await click(tab, change);
+      await click(tab, ".hint button");
+    }
+    await click(tab, ".skip");
+    await tab.until(() => document.querySelector(".verdict.won") !== null);
+  },
+
+  async "the maker at its fullest"(tab) {
+    await tab.visit(fullestMonth);
+    await click(tab, "button", "Change this month");
+    await tab.until(() => document.querySelector(".ruling.good") !== null);
+  },
+
+  async "the help"(tab) {
+    await tab.visit("/");
+    await click(tab, "button", "How to play");
+  },
+
+  async "the lucky dip's menu"(tab) {
+    await tab.visit("/?dip=fiendish&ticket=99999");
+    await click(tab, "button", "Lucky dip");
+  },
+
+  async "a bad address"(tab) { await tab.visit("/?dip=gentle"); },
+};
+
+const everyScreen = Object.entries(screens).map(([name, open]) => [
+  `${name} fits with any font, in any window`,
+  async tab => { await open(tab); await expectAlwaysToFit(tab); },
+]);
+
+const growing = address => async tab => {
+  await tab.visit(address);
+  for (const width of [320, 700, 1024, 1440]) {
+    await tab.setFont(16);
+    await tab.resize(width, 800);
+    const usual = await tab.run(wordSizes);
+    await tab.setFont(24);
+    await tab.settle();
+    const growth = (await tab.run(wordSizes)).map((size, i) => (size / usual[i]).toFixed(2));
+    assert.deepEqual([...new Set(growth)], ["1.50"]);
+  }
+};
+
 await check({
+  ...Object.fromEntries(everyScreen),
+  "a game's words all grow with the font": growing("/?month=january"),
+  "the maker's words all grow with the font": growing("/?maker"),
   "January fits": opening("/?month=january"),
   "the maker fits": opening("/?maker"),
   "a made month fits": opening("/?first=1-ball&first=2-melon&diary=5-ball-lunch&made=january"),
