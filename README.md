@@ -61,7 +61,7 @@ The brief left the rest open, and it's decided as follows.
 - A saved list that can't be read costs only its own puzzle's medal or draft, and the others outlast
   later saves. If nothing at all can be made out of the wins, or of the drafts, those start afresh.
 - Tags and their captions never overlap. A caption without room is cut short with "…".
-- No arc passes behind the month's title or its sentence, and the slider is at least 100 pixels long.
+- No arc passes behind the month's title or its sentence.
 
 ## The window and the sound
 
@@ -71,6 +71,12 @@ These must always hold.
 
 The other rules are these.
 
+- With any font from 16 to 24 pixels, in any window from 320 wide, with a scroll bar or without,
+  nothing needs sideways scrolling and the slider is at least 100 pixels long. The words grow with the
+  font, apart from those in the picture, which grow with the window, and the digits of a list that's
+  too long for its row.
+- The controls are docked along the bottom of a window that's under 1000 wide, if it's at least 500
+  high and 30 times the font's size. That's 600 for a font of 20, and 720 for one of 24.
 - A browser allows no sound before the first tap, click or key, so a first slide of a finger is
   silent. A note waits at most 0.15 s for the audio to start, and an interruption such as a call
   drops whatever was still to sound.

@@ -2,7 +2,9 @@
 
 @palette { color: #c2362b; gray: warm }
 
-/* Each view's own styles are in the .css file beside it. */
+/* Each view's own styles are in the .css file beside it. A query that makes room for words is in
+   em, so that it follows the player's font. One that sizes the words is in px, so that a larger
+   font never makes them smaller. */
 :root {
   --font-heading: "Iowan Old Style", "Palatino Linotype", Palatino, Georgia, "Liberation Serif", serif;
 

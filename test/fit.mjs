@@ -55,10 +55,10 @@ const opening = address => async tab => {
   await expectToFit(tab, [16], [[320, 640], [320, 480], [390, 480]]);
 };
 
-// Every font, at widths that change with it so that they cover the range between them. Each is
-// tried as a phone or a desktop, and tall enough for a dock or not.
+// The widths include the least at which each layout is used with that font. From one font to the
+// next, each changes between a phone and a desktop, and between having a dock and not.
 async function expectAlwaysToFit(tab) {
-  for (let font = 16; font <= 24; font++) {
+  for (const font of [16, 19, 20, 23, 24]) {
     const widths = [320, 330 + font, 20 * font, 24 * font, 30 * font, 640, 40 * font, 1000, 63 * font, 1280, 80 * font];
     await expectToFit(tab, [font], widths.map((width, i) => [width, (i + font) % 2 ? 480 : 800, (i + font) % 3 === 0]));
   }
@@ -96,6 +96,17 @@ const screens = {
     }
     await click(tab, ".skip");
     await tab.until(() => document.querySelector(".verdict.won") !== null);
+  },
+
+  async "the year's last win"(tab) {
+    const lists = "42 441 531 51 552 741 6312 7531 7841 61314 38531 97531".split(" ");
+    const months = "january february march april may june july august september october november december".split(" ");
+    const patterns = Object.fromEntries(months.map((month, i) => [month, { heights: [...lists[i]].map(Number) }]));
+    await tab.runOnLoad(text => localStorage.setItem("wins", text), JSON.stringify({ patterns }));
+    await tab.saveDraft("december", patterns.december.heights);
+    await tab.visit("/?month=december");
+    await click(tab, ".skip");
+    await tab.until(() => document.querySelector(".year-end") !== null);
   },
 
   async "the maker at its fullest"(tab) {

@@ -25,23 +25,27 @@
   .billing { display: flex; flex-wrap: wrap; justify-content: center; align-items: baseline; gap: 0 1.25rem; padding-top: 0; }
 }
 
-@media (width < 1240px) {
+@media (width < 77.5em) {
   .desk { grid-template-columns: minmax(0, 1fr) minmax(0, 0.9fr) minmax(0, 1.15fr); column-gap: 1.25rem; padding-inline: 1.25rem; }
 }
 
 @media (width < 1000px) {
   .billing h2 { font-size: 1.7rem; }
   .billing p { font-size: 1rem; line-height: 1.25; }
-  .desk { grid-template-columns: 1fr 1fr; padding-inline: 1rem; }
 }
 
-@media (width < 640px) {
+@media (width < 62.5em) {
+  .desk { grid-template-columns: repeat(2, minmax(0, 1fr)); padding-inline: 16px; }
+}
+
+@media (width < 40em) {
   .desk { grid-template-columns: minmax(0, 1fr); }
 }
 
 /* The calendar is taller than the window here, so the controls stay along the bottom. The verdict
-   goes above them, so that it can grow without moving them from under the player's finger. */
-@media (width < 1000px) and (height >= 500px) {
+   goes above them, so that it can grow without moving them from under the player's finger. A
+   larger font makes the dock taller, so it needs a taller window. */
+@media (width < 1000px) and (height >= 500px) and (height >= 30em) {
   .app { --dock-height: 17rem; display: flex; flex-direction: column; }
   .app main { display: flex; flex: 1; flex-direction: column; }
   .desk { display: contents; }
@@ -56,14 +60,14 @@
     gap: 0.4rem 1.5rem;
     align-items: end;
     margin-top: auto;
-    padding: 0.6rem 0.75rem;
+    padding: 0.6rem 12px;
     border-top: 1px solid var(--rule);
     background: var(--paper);
     box-shadow: 0 -0.4rem 1rem rgb(37 33 59 / 0.18);
   }
 }
 
-@media (width < 640px) and (height >= 500px) {
+@media (width < 40em) and (height >= 500px) and (height >= 30em) {
   .dock { grid-template-columns: minmax(0, 1fr); }
   .playback { display: contents; }
 }

@@ -64,22 +64,30 @@ nav a[aria-current] { background: var(--starlight); color: var(--ink); font-weig
   .tools :global(.words) { position: absolute; clip-path: inset(50%); width: 1px; overflow: hidden; }
 }
 
-@media (width < 1000px) {
-  .masthead { grid-template-columns: 1fr auto; padding-inline: 0.75rem; }
-  nav { order: 1; grid-column: 1 / -1; gap: 0; }
+/* The months take a row of their own, and so do the tools if they can't fit beside the name. */
+@media (width < 62.5em), (1280px <= width < 80em) {
+  .masthead { display: flex; flex-wrap: wrap; padding-inline: 12px; }
+  .tools { margin-inline-start: auto; }
+  nav { order: 1; width: 100%; gap: 0; }
   nav a { flex: 1; padding-inline: 0; }
 }
 
-@media (width < 640px) {
+@media (width < 40em) {
   .masthead { column-gap: 0; }
-  h1 { font-size: 1.1rem; }
   .tools { gap: 0; }
   nav { display: grid; grid-template-columns: repeat(6, 1fr); }
   nav a { padding-block: 0.2rem; }
   .medal { top: 0; right: 0; }
 }
 
+@media (width < 22.5em) {
+  .tools .plain { padding-inline: 0.45rem; }
+}
+
+@media (width < 640px) {
+  h1 { font-size: 1.1rem; }
+}
+
 @media (width < 360px) {
   h1 { font-size: 1rem; }
-  .tools .plain { padding-inline: 0.45rem; }
 }

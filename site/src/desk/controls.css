@@ -5,17 +5,26 @@ button { height: 3rem; border-radius: 0.7rem; }
 .skip { width: 3rem; padding: 0; border-color: var(--rule); background: var(--sheet); }
 input { grid-column: 1 / -1; width: 100%; margin: 0; }
 
-@media (width < 640px) {
-  .controls { grid-template-columns: 11.5rem auto 1fr; align-items: center; }
+/* The slider shares the buttons' row, unless that would leave it under 100 pixels. */
+@media (width < 40em) {
+  .controls { display: flex; flex-wrap: wrap; align-items: center; }
   button { height: 2.6rem; }
-  .primary { font-size: 1.05rem; }
-  input { grid-column: auto; min-width: 0; }
+  .primary { flex: 1 0 11.5rem; }
+  input { flex: 9999 0 100px; min-width: 0; }
 }
 
-/* The buttons give up some room, to leave the slider at least 100 pixels. */
-@media (width < 390px) {
-  .controls { grid-template-columns: 8.2rem auto 1fr; column-gap: 0.4rem; }
-  .primary { padding-inline: 0; font-size: 1rem; }
+/* The buttons give up some room, so that it usually can. */
+@media (width < 24.375em) {
+  .controls { column-gap: 6px; }
+  .primary { flex-basis: 8.2rem; padding-inline: 0; }
   .primary :global(svg) { display: none; }
   .skip { width: 2.6rem; }
+}
+
+@media (width < 640px) {
+  .primary { font-size: 1.05rem; }
+}
+
+@media (width < 390px) {
+  .primary { font-size: 1rem; }
 }

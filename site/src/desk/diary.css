@@ -21,10 +21,17 @@ li + li { border-top: 1px dashed var(--rule); }
 .offers { display: flex; flex-wrap: wrap; gap: 0.5rem; margin-top: 0.5rem; }
 .offers button { border: 1px solid var(--rule); color: var(--ink); }
 
-@media (width < 1240px) {
+@media (width < 77.5em) {
   .note { max-width: 5.2rem; }
 }
 
-@media (width < 1000px) {
-  .appointments { grid-column: 1 / -1; padding: 0.5rem 0.75rem 1rem; }
+@media (width < 62.5em) {
+  .appointments { grid-column: 1 / -1; padding: 0.5rem 12px 1rem; }
+}
+
+/* The appointment goes on a line under its date. */
+@media (width < 20em) {
+  li { flex-wrap: wrap; row-gap: 0; padding-block: 0.25rem; }
+  .what { flex-basis: 100%; }
+  .note { max-width: none; text-align: start; }
 }

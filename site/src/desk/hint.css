@@ -12,23 +12,27 @@ b {
   text-align: center;
 }
 
-@media (width < 1000px) {
+@media (width < 62.5em) {
   .hint { flex-wrap: nowrap; }
   p { white-space: nowrap; }
   b { min-width: 1.1rem; }
 }
 
-@media (width < 640px) {
+@media (width < 40em) {
   .hint { flex-direction: row-reverse; }
 }
 
-@media (width < 480px) {
+@media (width < 30em) {
   .hint { gap: 0.3rem; }
-  p { font-size: 0.8rem; word-spacing: -0.12rem; }
+  p { word-spacing: -0.12rem; }
   b { min-width: 0.85rem; }
 }
 
-@media (width < 360px) {
+@media (width < 22.5em) {
   button { padding-inline: 0.4rem; }
   button :global(svg) { display: none; }
+}
+
+@media (width < 480px) {
+  p { font-size: 0.8rem; }
 }

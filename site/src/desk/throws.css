@@ -1,6 +1,7 @@
 .tiles { display: flex; gap: 0.4rem; }
 
 .tile {
+  container-type: inline-size;
   display: grid;
   flex: 0 1 3.6rem;
   min-width: 0;
@@ -18,7 +19,13 @@
 .tile button[aria-disabled=true] { opacity: 0.25; }
 button { touch-action: manipulation; }
 
-.height { font: 700 2.2rem / 1.1 var(--font-heading); font-variant-numeric: lining-nums; text-align: center; }
+/* In a long list the digits shrink, if two wouldn't fit their tile. */
+.height {
+  --size: 2.2rem;
+  font: 700 min(var(--size), 95cqi) / calc(var(--size) * 1.1) var(--font-heading);
+  font-variant-numeric: lining-nums;
+  text-align: center;
+}
 
 .length { display: grid; flex: none; gap: 0.4rem; }
 .dashed { width: 2.6rem; height: auto; padding: 0; border: 2px dashed #a8997a; border-radius: 0.7rem; background: none; box-shadow: none; }
@@ -36,23 +43,43 @@ button { touch-action: manipulation; }
 .caret { flex: none; width: 3px; margin: 1.9rem -0.15rem; border-radius: 2px; outline: none; }
 .caret:focus { background: var(--red); }
 
-@media (width < 1240px) {
-  .height { font-size: 1.8rem; }
+@media (40em <= width < 62.5em) {
+  .aids { flex-wrap: wrap; }
 }
 
-@media (width < 640px) {
+@media (width < 40em) {
   .throws { display: grid; grid-template-columns: 1fr auto; align-items: center; gap: 0.3rem 0.5rem; }
   .tiles { grid-column: 1 / -1; gap: 0.3rem; min-width: 0; }
   .tile button { height: 1.6rem; }
-  .height { font-size: 1.5rem; }
-  .balance { display: flex; align-items: center; height: 2rem; margin: 0; font-size: 0.78rem; line-height: 1.15; }
+  .balance { display: flex; align-items: center; height: 2rem; margin: 0; line-height: 1.15; }
   .aids { margin: 0; }
   h3 { position: absolute; clip-path: inset(50%); }
 }
 
 /* The average, the hint and both buttons share a row, since another would cover the calendar. */
-@media (width < 480px) {
+@media (width < 30em) {
   .throws { column-gap: 0.3rem; }
-  .best { width: 3.2rem; height: 2rem; padding: 0; font-size: 0.75rem; line-height: 1.1; white-space: normal; }
+  .best { width: 3.2rem; height: 2rem; padding: 0; line-height: 1.1; white-space: normal; }
+}
+
+/* With a large font, there's room beside the average for only one button. */
+@media (width < 20em) {
+  .throws:has(:global(.hint b), .best) { grid-template-columns: minmax(0, 1fr); }
+  .tiles { gap: 4px; }
+  .dashed { width: 36px; min-height: 0; }
+  .aids { justify-content: end; }
+}
+
+@media (width < 1240px) {
+  .height { --size: 1.8rem; }
+}
+
+@media (width < 640px) {
+  .height { --size: 1.5rem; }
+  .balance { font-size: 0.78rem; }
+}
+
+@media (width < 480px) {
+  .best { font-size: 0.75rem; }
   .throws:has(:global(.hint b)) .balance { font-size: 0.7rem; line-height: 1.05; }
 }

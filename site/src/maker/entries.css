@@ -12,8 +12,16 @@ input { font-family: var(--font-sans); font-style: normal; }
 .fault { grid-column: 1 / -1; margin: 0; color: #9c241b; font-size: 0.88rem; font-weight: 700; line-height: 1.25; }
 .add { margin-top: 0.4rem; border: 2px dashed #a8997a; background: none; box-shadow: none; }
 
-@media (width < 760px) {
+@media (width < 47.5em) {
   .bookings li { grid-template-columns: minmax(0, 1fr) minmax(0, 1fr) auto; padding-block: 0.4rem; }
   .bookings label { grid-column: 1 / 3; }
   .bookings .remove { grid-area: 1 / 3 / 3; }
+}
+
+/* With a large font, two choices on a line would be too narrow to read. */
+@media (width < 20em) {
+  .landings li { grid-template-columns: auto minmax(0, 1fr) auto; padding-block: 0.4rem; }
+  .landings select { grid-column: 2; }
+  .landings .remove { grid-area: 1 / 3 / 3; }
+  .bookings select { grid-column: 1 / 3; }
 }

@@ -10,8 +10,8 @@
 }
 
 .opening { display: grid; gap: 0.9rem; }
-label { display: flex; align-items: center; gap: 0.75rem; font: 700 1.2rem var(--font-heading); white-space: nowrap; }
-select { flex: 1; min-width: 0; background-color: var(--sheet); font-family: var(--font-sans); font-weight: 400; }
+label { display: flex; flex-wrap: wrap; align-items: center; gap: 0.25rem 0.75rem; font: 700 1.2rem var(--font-heading); white-space: nowrap; }
+select { flex: 1 8rem; min-width: 0; background-color: var(--sheet); font-family: var(--font-sans); font-weight: 400; }
 
 .ruling {
   position: sticky;
@@ -30,22 +30,26 @@ p { margin: 0.15rem 0 0; font-size: 0.92rem; line-height: 1.35; }
 .bad strong { color: var(--red); }
 .offers { display: flex; flex-wrap: wrap; gap: 0.5rem; }
 
-@media (width < 1160px) {
+@media (width < 72.5em) {
   .maker { grid-template-columns: minmax(0, 1fr) minmax(0, 1.5fr); column-gap: 1.25rem; padding: 0.75rem 0.75rem 0; }
   .ruling { position: static; grid-column: 1 / -1; margin-inline: -0.75rem; padding: 0.6rem 0.75rem; border-width: 1px 0 0; border-radius: 0; }
 }
 
 /* The verdict stays along the bottom, and a field that takes the focus scrolls clear of it. */
-@media (width < 1160px) and (height >= 500px) {
+@media (width < 72.5em) and (height >= 500px) and (height >= 30em) {
   .maker { flex: 1; grid-template-rows: auto 1fr; }
   .ruling { position: sticky; inset: auto auto 0; align-self: end; box-shadow: 0 -0.4rem 1rem rgb(37 33 59 / 0.18); }
-  .maker :global(section :is(select, input, button)), select { scroll-margin-bottom: 10rem; }
+  .maker :global(section :is(select, input, button)), select { scroll-margin-bottom: var(--ruling-height, 10rem); }
 }
 
-@media (width < 640px) {
+@media (width < 40em) {
   .maker { grid-template: auto auto 1fr / minmax(0, 1fr); }
 }
 
-@media (width < 360px) {
+@media (width < 22.5em) {
   .offers :global(svg) { display: none; }
+}
+
+@media (width < 20em) {
+  .maker { --ruling-height: 15rem; }
 }
