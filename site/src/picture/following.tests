@@ -1,6 +1,6 @@
 // Keeping the juggler's day in sight.
 import test_tabs { BrowserTab, becomes_true, css, open_blank_tab, wait }
-import ../helpers { Silence, is_day_in_sight, press_all, today, verdict }
+import ../helpers { Silence, as_saved, is_day_in_sight, press_all, store, today, verdict, write }
 import ../speaker { Speaker }
 
 with test_tabs, Speaker = Silence {}
@@ -40,4 +40,103 @@ test "in a short window, the slider brings its day into sight" {
       expect tab.attribute(css("{place} .drawing"), "data-thing") == thing
     }
   }
+}
+
+// These have each width of calendar, with a dock and without, and little or no room to spare.
+const windows: List<(Int, Int)> = [
+  (320, 500), (639, 500), (640, 500), (999, 500), (390, 844),
+  (320, 300), (639, 320), (740, 300), (1280, 360), (1920, 420),
+]
+
+// In December this ends on the 11th, with the longest verdict.
+const crash = [10, 9, 8, 7, 6]
+
+fn december(width: Int, height: Int, list: [Int]) -> BrowserTab {
+  tab = open_blank_tab()
+  tab.resize(width, height)
+  store(tab, "drafts", [("december", as_saved(list))])
+  tab.visit("/?month=december")
+  tab.set_frame_rate(4)
+  tab
+}
+
+fn scroll(tab: BrowserTab, down: F64) { tab.scroll_by(css("html"), 0, down) }
+
+fn scrolled(tab: BrowserTab) -> F64 { -tab.bounding_box(css(".masthead")).y }
+
+test "in any window, the day is in sight from the start of play to its verdict" {
+  set_time_limit(180s)
+  (width, height) = each(windows)
+  tab = december(width, height, each(crash.list(), [9, 7, 5, 3, 1]))
+  tab.click("Start the month")
+  play_to(tab, 1)
+  while tab.is_visible("Pause") {
+    expect is_day_in_sight(tab, height)
+    wait(750ms)
+  }
+
+  wait(1s)
+  expect today(tab) is 11 | 31 and is_day_in_sight(tab, height)
+}
+
+test "in any window with a dock, the slider brings any day into sight, from anywhere on the page" {
+  set_time_limit(180s)
+  (width, height) = each(windows.filter(window => window.0 < 1000 and window.1 >= 500))
+  tab = december(width, height, [9, 7, 5, 3, 1])
+  for (down, date) in [(0.0, 31), (0.0, 1), (3000.0, 2), (-3000.0, 3), (0.0, 17), (0.0, 16)] {
+    scroll(tab, down)
+    tab.type("Day of the month", "{date}")
+    wait(500ms)
+    expect today(tab) == date and is_day_in_sight(tab, height)
+  }
+
+  // The verdict grows, and the day stays the same.
+  tab.type("Day of the month", "11")
+  write(tab, crash)
+  wait(500ms)
+  expect verdict(tab)[0].starts_with("Double catch") and is_day_in_sight(tab, height)
+}
+
+test "the day stays in sight as the window changes during play" {
+  set_time_limit(180s)
+  tab = december(390, 844, [9, 7, 5, 3, 1])
+  tab.click("Start the month")
+  play_to(tab, 1)
+  for (width, height) in windows {
+    tab.resize(width, height)
+    wait(750ms)
+    expect tab.is_visible("Pause") and is_day_in_sight(tab, height)
+  }
+}
+
+test "a player can scroll away during play, and is brought back once they stop" {
+  set_time_limit(180s)
+  (width, height) = each((360, 740), (320, 300), (1280, 360))
+  tab = december(width, height, [9, 7, 5, 3, 1])
+  tab.click("Start the month")
+  play_to(tab, 9)
+  for down in [3000.0, -10.0, -10.0, -10.0] {
+    scroll(tab, down)
+    place = scrolled(tab)
+    wait(500ms)
+    expect scrolled(tab) == place
+  }
+
+  wait(1s)
+  expect tab.is_visible("Pause") and is_day_in_sight(tab, height)
+}
+
+test "the sky is shown too where there's room, and a stopped month stays where it's scrolled to" {
+  tab = december(390, 844, [9, 7, 5, 3, 1])
+  for (date, row) in [("25", "#row-22"), ("3", "#row-0"), ("25", "#row-22"), ("0", "#row-0")] {
+    tab.type("Day of the month", date)
+    wait(500ms)
+    expect tab.bounding_box(css(row)).y >= 0.0
+  }
+
+  tab.type("Day of the month", "11")
+  scroll(tab, -3000.0)
+  write(tab, [9, 7, 5, 3, 1, 5])
+  wait(2s)
+  expect today(tab) == 11 and scrolled(tab) == 0.0
 }
