@@ -46,8 +46,7 @@ The brief left the rest open, and it's decided as follows.
 - A button that has nothing left to do is dimmed and announced that way, but keeps the focus. Enter
   on it does nothing, and Tab goes on from it.
 - The slider and the start button stay still whatever the verdict says, in windows down to 320 wide.
-  Where they're docked along the bottom, the verdict is above them and grows upward. A window under
-  500 high has no dock, so it follows the juggler only when the month is played.
+  Where they're docked along the bottom, the verdict is above them and grows upward.
 - Hints are free, and any month can be played at any time. An address with no month opens the first
   that hasn't been won, even on a reload.
 - "My best list" is there just when the open month has a medal, so never in a lucky dip or a made
@@ -67,7 +66,8 @@ The brief left the rest open, and it's decided as follows.
 
 These must always hold.
 
-1. A note sounds when it's due, or not at all.
+1. While the month plays, the juggler's day is in sight, unless you're holding or scrolling the page.
+2. A note sounds when it's due, or not at all.
 
 The other rules are these.
 
@@ -77,6 +77,13 @@ The other rules are these.
   too long for its row.
 - The controls are docked along the bottom of a window that's under 1000 wide, if it's at least 500
   high and 30 times the font's size. That's 600 for a font of 20, and 720 for one of 24.
+- The juggler's day is its date, the thing in hand and its tag. The page scrolls to keep those wholly
+  in sight and clear of the dock, and shows the sky above them only if there's room. That takes a
+  window at least 190 high. Where the calendar is in one row, it scrolls no further than it has to.
+- Where the controls are docked, the page follows the slider too. Elsewhere that would take the
+  slider away from you.
+- If you scroll during play, the page comes back to the juggler a second after you stop. A month that
+  has stopped stays where you scroll it, until its day changes.
 - A browser allows no sound before the first tap, click or key, so a first slide of a finger is
   silent. A note waits at most 0.15 s for the audio to start, and an interruption such as a call
   drops whatever was still to sound.

@@ -79,31 +79,24 @@ async function expectOneNoteADay(tab, firstDate) {
   assert.deepEqual(pitches.slice(0, 4), [0, 1, 2, 3].map(i => notes[(firstDate - 1 + i) % 3]));
 }
 
-// These run in the page, and aren't gestures. Between them they call for every kind of note.
-function setDays(...dates) {
-  const slider = document.querySelector("input[type=range]");
-  for (const date of dates) {
-    slider.value = date;
-    for (const name of ["input", "change"]) slider.dispatchEvent(new Event(name, { bubbles: true }));
-  }
-}
-
+// This runs in the page, and isn't a gesture.
 async function playForTwoDays() {
   document.querySelector("#play").click();
   while (document.querySelector("input").value < 3) await new Promise(requestAnimationFrame);
   document.querySelector("#play").click();
 }
 
+// Between them these call for every kind of note.
 const sounds = {
-  "a slide with empty hands and a chime": [[4], tab => tab.run(setDays, 2, 3, 4, 5)],
-  "a double catch": [[4, 3], tab => tab.run(setDays, 5)],
-  "a fanfare": [[4, 2], tab => tab.run(setDays, 31)],
+  "a slide with empty hands and a chime": [[4], tab => tab.setDays(2, 3, 4, 5)],
+  "a double catch": [[4, 3], tab => tab.setDays(5)],
+  "a fanfare": [[4, 2], tab => tab.setDays(31)],
   "playing": [[3], tab => tab.run(playForTwoDays)],
 };
 
 async function startAudio(tab) {
   await tab.tap("h1");
-  await tab.run(setDays, 1);
+  await tab.setDays(1);
   await tab.until(() => heard.peak > 0);
 }
 
@@ -136,7 +129,7 @@ async function expectNothingHeldBack(tab, heights, makeSound, stop) {
   assert.equal(await tab.run(() => heard.peak), 0, "something sounded after its time");
 
   // The next note that's due does sound.
-  await tab.run(setDays, 2);
+  await tab.setDays(2);
   await tab.until(() => heard.peak > 0.05);
 }
 

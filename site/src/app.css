@@ -46,7 +46,7 @@
    goes above them, so that it can grow without moving them from under the player's finger. A
    larger font makes the dock taller, so it needs a taller window. */
 @media (width < 1000px) and (height >= 500px) and (height >= 30em) {
-  .app { --dock-height: 17rem; display: flex; flex-direction: column; }
+  .app { display: flex; flex-direction: column; }
   .app main { display: flex; flex: 1; flex-direction: column; }
   .desk { display: contents; }
   .playback :global(.verdict) { order: -1; }

@@ -89,6 +89,17 @@ class Tab {
 
   box(selector) { return this.run(each => document.querySelector(each).getBoundingClientRect().toJSON(), selector); }
 
+  // Moves the slider to each date in turn, without a gesture.
+  setDays(...dates) {
+    return this.run(dates => {
+      const slider = document.querySelector("input[type=range]");
+      for (const date of dates) {
+        slider.value = date;
+        for (const name of ["input", "change"]) slider.dispatchEvent(new Event(name, { bubbles: true }));
+      }
+    }, dates);
+  }
+
   touch(type, ...touchPoints) { return this.send("Input.dispatchTouchEvent", { type, touchPoints }); }
 
   async tap(selector) {

@@ -21,6 +21,11 @@ input { grid-column: 1 / -1; width: 100%; margin: 0; }
   .skip { width: 2.6rem; }
 }
 
+/* With a large font, the dock needs all the height that it can save. */
+@media (width < 20em) {
+  button { height: 44px; min-height: 0; }
+}
+
 @media (width < 640px) {
   .primary { font-size: 1.05rem; }
 }

@@ -66,6 +66,7 @@ button { touch-action: manipulation; }
 @media (width < 20em) {
   .throws:has(:global(.hint b), .best) { grid-template-columns: minmax(0, 1fr); }
   .tiles { gap: 4px; }
+  .tile button { height: 26px; }
   .dashed { width: 36px; min-height: 0; }
   .aids { justify-content: end; }
 }

@@ -45,7 +45,7 @@ test "in a short window, the slider brings its day into sight" {
 // These have each width of calendar, with a dock and without, and little or no room to spare.
 const windows: List<(Int, Int)> = [
   (320, 500), (639, 500), (640, 500), (999, 500), (390, 844),
-  (320, 300), (639, 320), (740, 300), (1280, 360), (1920, 420),
+  (320, 300), (639, 190), (740, 300), (1280, 360), (1920, 420),
 ]
 
 // In December this ends on the 11th, with the longest verdict.
@@ -133,6 +133,11 @@ test "the sky is shown too where there's room, and a stopped month stays where i
     wait(500ms)
     expect tab.bounding_box(css(row)).y >= 0.0
   }
+
+  scroll(tab, 3000.0)
+  tab.type("Day of the month", "2")
+  wait(500ms)
+  expect tab.bounding_box(css("#row-0")).y >= 0.0
 
   tab.type("Day of the month", "11")
   scroll(tab, -3000.0)

@@ -87,11 +87,13 @@ pub fn Row.date_at(self, across: F64, down: F64) -> Int {
   @first + rows_down * @layout.columns + column
 }
 
-pub fn Row.view_box(self) -> Text {
-  // There's room above the highest arc for the thing that rides on it.
-  top = -@layout.sky - 18.0
-  "{@left()} {top} {@right() - @left()} {bottom - top}"
-}
+// There's room above the highest arc for the thing that rides on it.
+fn Row.top(self) -> F64 { -@layout.sky - 18.0 }
+
+pub fn Row.view_box(self) -> Text { "{@left()} {@top()} {@right() - @left()} {bottom - @top()}" }
+
+// How much of the row's height is taken by the pages and their tags.
+pub fn Row.calendar_share(self) -> F64 { (bottom - ground) / (bottom - @top()) }
 
 // A time is in days, so 2.5 is halfway from the catch on the 2nd to the catch on the 3rd.
 pub fn x_at(time: F64) -> F64 { (time + 0.5) * day_width }

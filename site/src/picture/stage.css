@@ -1,8 +1,14 @@
 .strip {
+  position: relative;
   overflow: clip;
-  scroll-margin-bottom: var(--dock-height, 0);
   background: linear-gradient(var(--sky-top), var(--sky-middle) 46%, var(--sky-low) 70%);
 }
+
+/* This marks the part of a row that has to be in sight. */
+.calendar { position: absolute; inset: auto 0 0; pointer-events: none; }
+
+/* A scroll stops on a whole pixel, so it needs a little to spare. */
+.strip, .calendar { scroll-margin-block: 2px calc(var(--dock-height) + 2px); }
 
 /* On a wide window the picture stops growing, and the ground runs on past its edges. */
 svg {

@@ -4,6 +4,7 @@ import ../rules/replay { hand_on, status }
 import ./aiming { AimedArc, aiming }
 import ./arcs { Disc, PlannedArcs }
 import ./flights { Flights, Trails }
+import ./following { following }
 import ./juggler { Juggler, Pedestal }
 import ./layout { Row, layout_for, panorama }
 import ./pages { DayPage, Tag }
@@ -23,17 +24,7 @@ pub view Stage(game: game) {
   live month = game.puzzle.month
   live aim = aiming(game)
   live rows = @current_layout.rows(@month.last_date)
-  live juggler_row = game.today / @current_layout.columns
-
-  // A short window has no dock (see app.css), so a scroll there would take away the slider.
-  live may_scroll = @window_size.1 >= 500 or not game.was_moved_by_hand
-
-  task follow_juggler {
-    run while game.phase != :planning and @current_layout != panorama and @may_scroll
-    restart on @juggler_row
-
-    Window.scroll_into_view("row-{@rows[@juggler_row].first}")
-  }
+  live follow = following(game, @rows[game.today / @current_layout.columns], @window_size)
 
   // The days move when the calendar rewraps, and a row that has gone never hears the drag end.
   task cancel_drag {
@@ -42,7 +33,12 @@ pub view Stage(game: game) {
     @aim.cancel()
   }
 
-  <div class="stage" role="img" aria-label="The calendar for {@month.title}">
+  <div
+    class="stage"
+    role="img"
+    aria-label="The calendar for {@month.title}"
+    style.--dock-height="{@follow.dock_height}px"
+  >
     for row in @rows { <StageRow game={game} aim={@aim} row={row}/> }
   </div>
 }
@@ -90,5 +86,10 @@ view StageRow(game: game, aim: aiming, row: Row) {
       }
       <AimedArc aim={aim} row={row}/>
     </svg>
+    <div
+      class="calendar"
+      id="calendar-{row.first}"
+      style.height="{100.0 * row.calendar_share()}%"
+    ></div>
   </div>
 }
