@@ -1,5 +1,5 @@
 import test_tabs { BrowserTab, css, open_blank_tab, open_tab, wait }
-import ../helpers { Silence, heights, spans, today, try_list, write }
+import ../helpers { Silence, heights, is_day_in_sight, spans, today, try_list, verdict, write }
 import ../speaker { Speaker }
 
 with test_tabs, Speaker = Silence {}
@@ -173,4 +173,61 @@ test "any rewrapping calls a drag off, and the next drag works" {
   begin_drag(tab, 23, 28)
   tab.pointer_up()
   expect heights(tab) == [5]
+}
+
+// January with the list 3, playing on from the 9th. The juggler is about to leave the first row.
+fn carrying_on(width: Int, height: Int, has_touch: Bool) -> BrowserTab {
+  tab = open_blank_tab()
+  if has_touch { tab.add_touch_screen() }
+  tab.resize(width, height)
+  tab.visit("/?month=january")
+  tab.set_frame_rate(10)
+  tab.type("Day of the month", "9")
+  wait(500ms)
+  tab.click("Carry on")
+  tab
+}
+
+fn first_row_top(tab: BrowserTab) -> F64 { tab.bounding_box(css("#row-0")).y }
+
+test "a drag while the month plays writes the throw that was aimed, by finger or by mouse" {
+  set_time_limit(120s)
+  (from, to) = each((1, 5), (4, 6))
+  (width, height, has_touch) = each((360, 740, true), (390, 844, false))
+  tab = carrying_on(width, height, has_touch)
+  top = first_row_top(tab)
+  row = css("#row-0 > svg")
+  for step in 0..=4 {
+    x = 40.0 * F64(from) + 20.0 + 10.0 * F64((to - from) * step)
+    match (has_touch, step) {
+      (true, 0) => tab.finger_down(row, x, 100)
+      (true, _) => tab.finger_move(row, x, 100)
+      (false, _) => tab.point_at(row, x, 100)
+    }
+
+    if step == 0 and not has_touch { tab.pointer_down() }
+    wait(200ms)
+    expect first_row_top(tab) == top
+  }
+
+  expect today(tab) >= 11
+  if has_touch { tab.finger_up() } else { tab.pointer_up() }
+  wait(200ms)
+  expect heights(tab) == [to - from] and is_day_in_sight(tab, height)
+  if to - from == 2 { expect verdict(tab)[0] == "Double catch on Sunday the 3rd!" }
+  tab.reload()
+  expect heights(tab) == [to - from]
+}
+
+test "a press holds the page while the month plays on, and letting go follows the juggler again" {
+  set_time_limit(120s)
+  tab = carrying_on(390, 844, false)
+  point_at_date(tab, 1)
+  top = first_row_top(tab)
+  tab.pointer_down()
+  wait(1500ms)
+  expect today(tab) > 12 and first_row_top(tab) == top
+  tab.pointer_up()
+  wait(100ms)
+  expect heights(tab) == [3] and tab.is_visible("Pause") and is_day_in_sight(tab, 844)
 }
