@@ -67,7 +67,8 @@ The brief left the rest open, and it's decided as follows.
 These must always hold.
 
 1. While the month plays, the juggler's day is in sight, unless you're holding or scrolling the page.
-2. A note sounds when it's due, or not at all.
+2. A drag never writes a throw that you didn't aim.
+3. A note sounds when it's due, or not at all.
 
 The other rules are these.
 
@@ -82,6 +83,8 @@ The other rules are these.
   window at least 190 high. Where the calendar is in one row, it scrolls no further than it has to.
 - Where the controls are docked, the page follows the slider too. Elsewhere that would take the
   slider away from you.
+- While you press on the page, anywhere but the slider, it holds still and the month plays on. It
+  follows the juggler again once you let go, or the drag is called off.
 - If you scroll during play, the page comes back to the juggler a second after you stop. A month that
   has stopped stays where you scroll it, until its day changes.
 - A browser allows no sound before the first tap, click or key, so a first slide of a finger is

@@ -1,5 +1,6 @@
 // Writing the list from the keyboard.
 import ../game { game }
+import ../picture/holding
 import ../rules/pattern { Height, Pattern }
 
 // A key that's pressed anywhere but in the list. A digit there begins a new one.
@@ -22,9 +23,9 @@ fn typed_height(event: KeyEvent) -> Height? {
 fn focus_place(game: game, place: Int) {
   count = game.pattern.heights.size
   if place >= count and not game.pattern.is_full() {
-    Window.focus("caret")
+    holding.focus("caret")
   } else {
-    Window.focus("throw-{place.clamp(0, count - 1)}")
+    holding.focus("throw-{place.clamp(0, count - 1)}")
   }
 }
 
@@ -47,7 +48,7 @@ pub fn press_key(game: game, place: Int, event: KeyEvent) {
       }
       "Enter" => {
         game.play_or_pause()
-        Window.focus("play")
+        holding.focus("play")
       }
       else => return
     }

@@ -120,14 +120,13 @@ test "a press that barely moves changes nothing, even if the page scrolls under 
   set_time_limit(120s)
   tab = open_tab("/")
   tab.resize(440, 800)
-  tab.set_frame_rate(4)
   write(tab, [4, 2])
-  tab.click("Start the month")
   row = css("#row-0 > svg")
   tab.point_at(row, 100, 100)
   tab.pointer_down()
   top = tab.bounding_box(row).y
-  wait(5s)
+  tab.scroll_by(row, 0, 150)
+  wait(1s)
 
   // At this width, a pixel is one unit of the drawing.
   scrolled = top - tab.bounding_box(row).y

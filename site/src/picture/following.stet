@@ -2,6 +2,7 @@
 import browser
 import page
 import ../game { game }
+import ./holding
 import ./layout { Row, panorama }
 
 // `row` is the one that the juggler is in.
@@ -69,7 +70,7 @@ pub helper following(game: game, row: Row, window_size: (Int, Int)) {
   }
 
   task show_day {
-    run while @is_due
+    run while @is_due and not holding.is_held
 
     await next_draw()
     before = window.scroll_y

@@ -12,7 +12,7 @@ fn playing(width: Int, height: Int) -> BrowserTab {
   tab.resize(width, height)
   tab.visit("/?month=january")
   tab.set_frame_rate(4)
-  tab.type("Day of the month", if width < 640 { "9" } else { "15" })
+  tab.type("Day of the month", if width < 640 { "8" } else { "14" })
   tab.click("Carry on")
   wait(500ms)
   tab
@@ -42,8 +42,10 @@ fn Press.begin(self, tab: BrowserTab) {
     }
     :finger_that_scrolled => {
       // It lands on the juggler, who then leaves the row from under it.
-      tab.finger_down(css(".juggler .shirt"), 4, 4)
-      tab.finger_move(first_row(), 420, -20)
+      juggler = css("#row-0 .juggler")
+      middle = tab.bounding_box(juggler).width / 2.0
+      tab.finger_down(juggler, middle, 25)
+      tab.finger_move(juggler, middle, 70)
     }
   }
 }

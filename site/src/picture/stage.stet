@@ -5,6 +5,7 @@ import ./aiming { AimedArc, aiming }
 import ./arcs { Disc, PlannedArcs }
 import ./flights { Flights, Trails }
 import ./following { following }
+import ./holding
 import ./juggler { Juggler, Pedestal }
 import ./layout { Row, layout_for, panorama }
 import ./pages { DayPage, Tag }
@@ -31,6 +32,7 @@ pub view Stage(game: game) {
     restart on @current_layout
 
     @aim.cancel()
+    holding.let_go()
   }
 
   <div
