@@ -80,7 +80,7 @@ The other rules are these.
   high and 30 times the font's size. That's 600 for a font of 20, and 720 for one of 24.
 - The juggler's day is its date, the thing in hand and its tag. The page scrolls to keep those wholly
   in sight and clear of the dock, and shows the sky above them only if there's room. That takes a
-  window at least 190 high. Where the calendar is in one row, it scrolls no further than it has to.
+  window at least 190 high.
 - Where the controls are docked, the page follows the slider too. Elsewhere that would take the
   slider away from you.
 - While you press on the page, anywhere but the slider, it holds still and the month plays on. It

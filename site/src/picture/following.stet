@@ -76,8 +76,9 @@ pub helper following(game: game, row: Row, window_size: (Int, Int)) {
     before = window.scroll_y
     bring_in("calendar-{row.first}")
 
-    // A wrapped row brings its sky, but that's what is lost if there isn't room for both.
-    if row.layout != panorama and (window.scroll_y != before or @shown?.0 != row) {
+    // The sky comes too, but it's what is lost if there isn't room for both.
+    is_new_row = row.layout != panorama and @shown?.0 != row
+    if is_new_row or window.scroll_y != before {
       bring_in("row-{row.first}")
       bring_in("calendar-{row.first}")
     }

@@ -145,3 +145,16 @@ test "the sky is shown too where there's room, and a stopped month stays where i
   wait(2s)
   expect today(tab) == 11 and scrolled(tab) == 0.0
 }
+
+test "a calendar in one row comes back with its sky, and isn't moved while its day is in sight" {
+  tab = january(844, 390)
+  scroll(tab, 3000.0)
+  tab.press("enter")
+  play_to(tab, 1)
+  expect is_day_in_sight(tab, 390) and tab.bounding_box(css("#row-0")).y >= 0.0
+
+  scroll(tab, 100.0)
+  place = scrolled(tab)
+  wait(2s)
+  expect scrolled(tab) == place and tab.bounding_box(css("#row-0")).y < 0.0
+}
