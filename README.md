@@ -16,10 +16,10 @@ an address to send to a friend.
 
 It's written in Stet, whose pages are experimental, and it has only been tried in Chromium.
 
-    stet run --watch    # serves it at http://127.0.0.1:8080
-    stet test           # runs the tests, some of which need Chromium
-    stet prove          # proves the claims
-    stet release        # writes the site to site/dist, to be served at the top of a site
+    stet run --watch       # serves it at http://127.0.0.1:8080
+    stet test --scripts    # runs the tests, some of which need Chromium and node
+    stet prove             # proves the claims
+    stet release           # writes the site to site/dist, to be served at the top of a site
 
 ## The rules
 
@@ -164,6 +164,13 @@ An occasion is escaped as in any query, so `Tom & Jo` is `Tom+%26+Jo`. The param
 order, and others are ignored. The maker puts the month last, so that an address which was cut short
 in a message is refused, and isn't taken for a smaller puzzle. The maker itself is at `/?maker`.
 
+## Known limits
+
+- A swipe along the calendar aims a throw even when you're zoomed in, and doesn't move the view.
+- A right-to-left caption that has no room is cut at its beginning. The diary has it whole.
+- After the browser's Back, "Back to the calendar" can open a month that's already won.
+- If a verdict makes a scroll bar appear, the slider shifts by a few pixels, as does the calendar.
+
 ## What's proved
 
 The proofs are about the answers that the page works out, for every puzzle and every list that a
@@ -239,8 +246,12 @@ panic, or a call that never ends. REVIEWS.md has the bugs that a review found.
 - That an address survives the clipboard and the browser, and then opens the game. That one which was
   written by hand is read rightly, that one which was cut short is refused, and that a bad one saves
   nothing.
-- That tags and captions don't overlap at 1280, 800 and 360 wide, that the arcs clear the title, and
-  the slider's length.
+- That tags and captions don't overlap at 1280, 800 and 360 wide, and that the arcs clear the title.
+- That a star is promised just where the shortest list earns one.
+- That the juggler's day is in sight, in 14 sizes of window, and above the tallest dock with larger
+  fonts. That the page holds still under a mouse or fingers, and gives way to a scroll.
+- That each screen fits its window and the slider is long enough, with five fonts at eleven widths.
+- That no note sounds late, by measuring the signal after a first slide and after interruptions.
 - That an unreadable saved list costs no other, for 15 kinds of damage.
 - That the controls stay still and the verdict stays in sight, in 14 sizes of window.
 - That each of the twelve months, and 600 sampled lucky dips, can be won and has just one shortest
@@ -251,7 +262,7 @@ panic, or a call that never ends. REVIEWS.md has the bugs that a review found.
 The verdict's speed was measured by hand. For the fullest month it took under 0.1 s, and under 0.3 s
 with the processor slowed four times. A change on that month's last day was drawn in under 0.1 s even
 then. How it looks was checked by eye, and that a second win restarts the fireworks by hand. Nobody
-has listened to the sound, or tried a screen reader.
+has listened to the sound, or tried a real phone or a screen reader.
 
 ## The code
 
@@ -260,12 +271,13 @@ has listened to the sound, or tried a screen reader.
 | rules/ | The rules (begin with run.stet), the solver, the puzzles, and a made month's limits, verdict and address, with no vars or views |
 | rules/proofs/ | Why the solver misses no list, and why a diary makes no difference to a run |
 | game.stet | The state of one go at one puzzle |
-| picture/ | The SVG: the calendar, the arcs, the things and the juggler |
+| picture/ | The SVG: the calendar, the arcs, the things and the juggler, and the scrolling that follows it |
 | desk/ | The list's editor, the controls, the verdict and the diary |
 | maker/ | The maker's fields, calendar and verdict, and the buttons that lead to it and from it |
 
 The claims are in rules/, challenge.stet, wording.stet, maker/reasons.stet, picture/curves.stet and
-picture/layout.stet.
+picture/layout.stet. The scripts in test/ drive the built site in Chromium, for what a page test
+can't set or hear: the font, a scroll bar and real audio.
 
 It uses Stet's look, icons, dialog, menus, toasts, tooltips and key caps. It leaves these parts:
 

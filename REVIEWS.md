@@ -1,5 +1,8 @@
 # Reviews
 
+The bugs below are fixed, apart from three that README.md gives as known limits. The owner's answer to
+all seven questions was to leave things as they are.
+
 ## 2027-01-09, at f72652d
 
 I tried the built site in Chromium, with a mouse, keys and emulated touch, against a model of my own.
