@@ -24,6 +24,23 @@ test "a wrong address leads back to the calendar" {
   expect tab.texts(css("h2")) == ["January"]
 }
 
+test "a made month wins over the maker, that over a ticket, and a ticket over a month" {
+  (maker, march) = (
+    "month=may&dip=gentle&ticket=0&maker",
+    "first=1-ball&first=2-melon&diary=5-ball-lunch&made=march",
+  )
+  for (query, heading) in [
+    ("month=may&dip=tricky&ticket=2027", "A lucky January"),
+    (maker, "Make a month"),
+    ("{maker}&{march}", "A homemade March"),
+    ("{march}#top", "A homemade March"),
+  ] {
+    tab = open_tab("/?{query}", browser: query)
+    expect tab.texts(css("h2")) == [heading]
+    expect tab.title() == "{heading} · Thrown Into Next Week"
+  }
+}
+
 test "the help opens and closes, and digits that are typed over it leave the list alone" {
   tab = open_tab("/")
   tab.click("How to play")

@@ -53,6 +53,13 @@ test "a win leads on to a month that hasn't been won, which is also where the ne
   expect open_tab("/").texts(css("h2")) == ["March"]
 }
 
+test "a win in December leads round to January" {
+  tab = open_tab("/?month=december")
+  try_list(tab, [9, 7, 5, 3, 1])
+  tab.click("On to January")
+  expect tab.texts(css("h2")) == ["January"]
+}
+
 test "two tabs keep each other's wins, and neither changes the other's list" {
   (first, second) = (open_tab("/"), open_tab("/"))
   try_list(first, [4, 2])
@@ -62,7 +69,7 @@ test "two tabs keep each other's wins, and neither changes the other's list" {
   expect first.count(css("[data-medal=star]")) == 2
 }
 
-test "the last win of the year counts the stars" {
+test "the last win of the year counts the stars, and the next visit opens January" {
   tab = open_tab("/?month=january")
   tab.store(
     :local,
@@ -80,6 +87,7 @@ test "the last win of the year counts the stars" {
   )
   try_list(tab, [4, 2])
   expect tab.is_visible("That's the whole year juggled, with 11 of 12 stars.")
+  expect open_tab("/").texts(css("h2")) == ["January"]
 }
 
 test "saved lists that are impossible, or that don't win, count for nothing" {

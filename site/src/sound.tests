@@ -1,5 +1,5 @@
 import test_tabs { open_tab, wait }
-import ./helpers { Silence, try_list, write }
+import ./helpers { Silence, press_all, try_list, write }
 
 fn pitches() -> List<F64> { Speaker.ring.calls.map(call => call.args.note.pitch) }
 
@@ -21,6 +21,17 @@ test "a missed appointment gets no chime, and a lost month no fanfare"
   tab.type("Day of the month", "5")
   tab.click("Skip to the end")
   expect pitches() == [392.0, 523.25]
+}
+
+test "empty hands have a low note, and a double catch a discord of three"
+    with test_tabs, Speaker = Silence {} {
+  tab = open_tab("/")
+  press_all(tab, "4 3 enter")
+  wait(1500ms)
+  expect pitches() == [523.25, 392.0, 659.25, 110.0]
+  wait(5s)
+  expect pitches() == [523.25, 392.0, 659.25, 110.0, 138.6, 146.8, 207.7]
+  expect Speaker.ring.calls.all(call => call.args.note.delay == 0.0)
 }
 
 test "muting silences everything, and is remembered" with test_tabs, Speaker = Silence {} {

@@ -1,5 +1,5 @@
 // Drives the built site in Chromium, for what a page test can't set or hear: the browser's font, a
-// scroll bar that takes up room, and real audio.
+// scroll bar that takes up room, the mouse's right button, and real audio.
 import { spawn } from "node:child_process";
 import { once } from "node:events";
 import { mkdtemp, readFile, rm } from "node:fs/promises";
@@ -87,6 +87,8 @@ class Tab {
 
   setFont(pixels) { return this.send("Page.setFontSizes", { fontSizes: { standard: pixels } }); }
 
+  texts(selector) { return this.run(each => [...document.querySelectorAll(each)].map(it => it.textContent), selector); }
+
   box(selector) { return this.run(each => document.querySelector(each).getBoundingClientRect().toJSON(), selector); }
 
   // Moves the slider to each date in turn, without a gesture.
@@ -100,11 +102,20 @@ class Tab {
     }, dates);
   }
 
+  async middleOf(selector) {
+    const { x, y, width, height } = await this.box(selector);
+    return { x: x + width / 2, y: y + height / 2 };
+  }
+
+  async mouse(type, button, selector) {
+    await this.send("Input.dispatchMouseEvent", { type, button, clickCount: 1, ...(await this.middleOf(selector)) });
+    await this.settle();
+  }
+
   touch(type, ...touchPoints) { return this.send("Input.dispatchTouchEvent", { type, touchPoints }); }
 
   async tap(selector) {
-    const { x, y, width, height } = await this.box(selector);
-    await this.touch("touchStart", { x: x + width / 2, y: y + height / 2 });
+    await this.touch("touchStart", await this.middleOf(selector));
     await this.touch("touchEnd");
   }
 }

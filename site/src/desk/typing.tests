@@ -33,6 +33,12 @@ test "Backspace takes throws away, but never the only one" {
   expect heights(tab) == [4, 2]
 }
 
+test "Delete takes away the throw that has the focus, which passes to the next" {
+  tab = open_tab("/")
+  press_all(tab, "5 3 1 left left delete")
+  expect heights(tab) == [5, 1] and tab.is_focused("Throw 2")
+}
+
 test "a zero and the browser's own shortcuts are ignored, and an eighth throw replaces the seventh" {
   tab = open_tab("/")
   press_all(tab, "0 ctrl+1 x")

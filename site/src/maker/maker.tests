@@ -97,6 +97,17 @@ test "it blames the earliest appointment that can't be kept, and its offer mends
     == "It can be done with as few as 6 numbers, and 3 lists of that length win."
 }
 
+test "it offers every thing that would do, whatever the order of their arrivals" {
+  tab = open_maker()
+  for i, noun in ["piano", "cat", "melon", "red ball"] { set_thing(tab, i + 1, noun, i + 1) }
+  tab.click("Take out appointment 3")
+  set_appointment(tab, 1, "red ball", 8)
+  set_appointment(tab, 2, "red ball", 9)
+  expect bad_news(tab)
+    == "You can't have the red ball on Saturday the 9th and keep the earlier appointments too."
+      + " You could have the melon, the cat or the piano that day instead."
+}
+
 test "a late piano is juggled, then blamed, and then the first landings are" {
   tab = open_maker()
   tab.type("The month", "February 2027")
@@ -181,6 +192,32 @@ test "each entry that breaks a limit is marked with its reason, and is left as i
     "There's more than one appointment on the 5th.",
     "There's more than one appointment on the 5th. The occasion on the 5th has 22 characters, and 20 is the most.",
   ]
+}
+
+test "the verdict gives just the first of the reasons that are marked" {
+  tab = open_maker()
+  tab.click("Add an appointment")
+  tab.click("Take out thing 3")
+  expect marks(tab) == [
+    "The teapot isn't one of this month's things.",
+    "The appointment on the 20th needs an occasion.",
+  ]
+
+  expect tab.count(css(".marked")) == 2
+  expect verdict(tab)[1] == "The teapot isn't one of this month's things."
+}
+
+test "a new appointment goes round to a free day, and a new thing fills the first gap" {
+  tab = open_maker()
+  tab.type("Date of appointment 1", "1")
+  tab.type("Date of appointment 3", "31")
+  tab.click("Add an appointment")
+  expect entries(tab)[4..]
+    == ["1 ball the match", "10 melon Sunday lunch", "31 teapot the vicar", "2 ball "]
+
+  tab.click("Take out thing 2")
+  tab.click("Add a thing")
+  expect entries(tab)[1..4] == ["1 ball", "3 teapot", "2 melon"]
 }
 
 test "a month can be emptied, and filled again" {
