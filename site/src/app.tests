@@ -1,5 +1,6 @@
 import test_tabs { css, open_tab }
-import ./helpers { Silence, hands, refusal, spans }
+import ./helpers { Silence, hands, open_puzzle, refusal, spans }
+import ./samples { january }
 
 with test_tabs, Speaker = Silence {}
 
@@ -94,8 +95,7 @@ test "clicking and typing at random never breaks the page" {
 }
 
 test "on a small phone, the help opens at its beginning" {
-  tab = open_tab("/")
-  tab.resize(320, 600)
+  tab = open_puzzle(january(), 320, 600)
   tab.click("How to play")
   expect tab.bounding_box(css("#help-title")).y > 0.0 and tab.is_focused("Let's juggle")
 }

@@ -1,6 +1,7 @@
 // Steps and readings that the page tests share.
 import json
-import test_tabs { BrowserTab, css }
+import test_tabs { BrowserTab, css, open_blank_tab, wait }
+import ./samples { Sample }
 import ./speaker { Note, Speaker }
 
 // Real sound would move each test to Chromium, which is much slower.
@@ -10,21 +11,30 @@ pub Silence is Speaker {
   fn ring(self, _note: Note) {}
 }
 
-// January's first landings, as they are in a made month's address.
-pub const three_things = "first=1-ball&first=2-melon&first=3-teapot"
+// Opens a puzzle in a window of this size. Any `list` is saved beforehand, as its draft. At 4
+// frames a second a month is quick to play, and each frame is three quarters of a day.
+pub fn open_puzzle(
+  sample: Sample,
+  width: Int,
+  height: Int,
+  list: [Int] = [],
+  has_touch: Bool = false,
+  frame_rate: Int? = none,
+) -> BrowserTab {
+  tab = open_blank_tab()
+  if has_touch { tab.add_touch_screen() }
+  tab.resize(width, height)
+  if not list.is_empty() { store(tab, "drafts", [(sample.given.id, as_saved(list))]) }
+  tab.visit(sample.address)
+  if frame_rate is some(rate) { tab.set_frame_rate(rate) }
+  tab
+}
 
-// January's own diary, likewise.
-pub const january_diary =
-  "diary=5-ball-the+match&diary=10-melon-Sunday+lunch&diary=19-teapot-the+vicar"
-
-// The fullest month that can be made, with the same occasion for each appointment.
-pub fn full_december(occasion: Str) -> Text {
-  things = ["1-trumpet", "2-piano", "3-cat", "4-boot", "5-cake", "6-ball"]
-  diary = [
-    "9-boot", "13-piano", "17-piano", "23-cake", "24-boot", "25-cat", "26-piano", "31-trumpet",
-  ]
-  params = things.map(each => "first={each}") + diary.map(each => "diary={each}-{occasion}")
-  "/?{params.join("&")}&made=december"
+// Slides to a date, lets the page settle there, and plays on.
+pub fn carry_on_from(tab: BrowserTab, date: Int) {
+  tab.type("Day of the month", "{date}")
+  wait(500ms)
+  tab.click("Carry on")
 }
 
 pub fn heights(tab: BrowserTab) -> List<Int> {

@@ -1,8 +1,7 @@
 // Playing a made month from its address.
 import test_tabs { BrowserTab, css, open_tab }
-import ./helpers {
-  Silence, full_december, heights, january_diary, refusal, three_things, try_list, verdict, write,
-}
+import ./helpers { Silence, heights, refusal, try_list, verdict, write }
+import ./samples { full_december, january_diary, three_things }
 import ./speaker { Speaker }
 
 with test_tabs, Speaker = Silence {}
@@ -72,7 +71,7 @@ test "a longer win is promised a perfect month, and saves no medal" {
 }
 
 test "the fullest month can be won" {
-  tab = open_tab(full_december("tea"))
+  tab = open_tab(full_december("tea").address)
   try_list(tab, [10, 11, 9, 3, 3, 4, 2])
   expect verdict(tab)[0] == "A perfect month!"
 }

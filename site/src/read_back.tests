@@ -1,15 +1,13 @@
 // Reads the whole picture back against the model, in any month, in any window and at any moment.
-import test_tabs { BrowserTab, becomes_true, css, open_blank_tab }
+import test_tabs { BrowserTab, becomes_true, css }
 import time as real_time
-import ./challenge { Challenge }
-import ./helpers {
-  Silence, as_saved, full_december, hands, numbers, spans, store, today, verdict, write,
-}
+import ./helpers { Silence, hands, numbers, open_puzzle, spans, today, verdict, write }
 import ./model { Model, Throw }
 import ./rules/calendar { Month }
 import ./rules/lucky_dip { Difficulty, Ticket }
 import ./rules/pattern { Pattern }
 import ./rules/solver
+import ./samples { Sample, full_december }
 import ./speaker { Speaker }
 
 with test_tabs, Speaker = Silence {}
@@ -23,28 +21,16 @@ table Screen | width: Int | columns: Int | thing_size: F64 {
 // A made month can have more things than the others, and later arrivals.
 type Made = six_things | late_piano
 
-fn Made.query(self) -> Text {
-  match self {
-    :six_things => full_december("tea").replace("/?", "")
-    :late_piano => "first=8-piano&first=1-cat&diary=21-cat-tea&diary=28-piano-tea&made=february"
-  }
-}
-
 type Source = of_year(Month) | lucky(Difficulty, Ticket) | made(Made)
 
-fn Source.challenge(self) -> Challenge {
+fn Source.sample(self) -> Sample {
   match self {
-    :of_year(month) => challenge.of_month(month)
-    :lucky(difficulty, ticket) => challenge.of_ticket(difficulty, ticket)
-    :made(made) => challenge.of_address(made.query()) catch _ { panic("it can be juggled") }
-  }
-}
-
-fn Source.address(self) -> Text {
-  match self {
-    :of_year(month) => "/?month={month.name}"
-    :lucky(difficulty, ticket) => "/?dip={difficulty.name}&ticket={ticket}"
-    :made(made) => "/?{made.query()}"
+    :of_year(month) => samples.of_month(month)
+    :lucky(difficulty, ticket) => samples.of_ticket(difficulty, ticket)
+    :made(:six_things) => full_december("tea")
+    :made(:late_piano) => samples.of_query(
+      "first=8-piano&first=1-cat&diary=21-cat-tea&diary=28-piano-tea&made=february"
+    )
   }
 }
 
@@ -52,15 +38,9 @@ fn Source.address(self) -> Text {
 data Sitting { tab: BrowserTab, screen: Screen, model: Model }
 
 fn sit_down(source: Source, list: [Int], screen: Screen) -> Sitting {
-  given = source.challenge()
-  tab = open_blank_tab()
-  tab.resize(screen.width, 800)
-  store(tab, "drafts", [(given.id, as_saved(list))])
-  tab.visit(source.address())
-
-  // Each frame is then three quarters of a day.
-  tab.set_frame_rate(4)
-  Sitting { tab, screen, model: model.work_out(given.puzzle, list) }
+  sample = source.sample()
+  tab = open_puzzle(sample, screen.width, 800, list: list, frame_rate: 4)
+  Sitting { tab, screen, model: model.work_out(sample.given.puzzle, list) }
 }
 
 fn Sitting.check_on(self, date: Int) {
@@ -250,7 +230,7 @@ test "a throw of each height is drawn landing that many days later" {
 test "each month's solution is drawn as it plays, up to the win" {
   set_time_limit(120s)
   month = each(Month.all)
-  list = solution(:of_year(month))
+  list = samples.of_month(month).shortest_list()
   sitting = sit_down(:of_year(month), list, Screen.all[Int(month) % 3])
   expect sitting.model.is_won()
   expect verdict(sitting.tab)[1].ends_with("It can be done with {list.size} numbers.")
@@ -322,21 +302,16 @@ test "a double catch isn't shown until both things are down, and nothing moves a
   sitting.check_on(31)
 }
 
-fn solution(source: Source) -> List<Int> {
-  found = solver.shortest_solution(source.challenge().puzzle) else panic("there's no solution")
-  found.heights.map(height => Int(height))
-}
-
 test "a winning list's things stay in the picture on their way out of a row" {
   source = Source.lucky(:gentle, 0)
-  sitting = sit_down(source, solution(source), :phone)
+  sitting = sit_down(source, source.sample().shortest_list(), :phone)
   sitting.check_after(7, 4)
 }
 
 test "a made month is drawn as the rules say, from last month's throws to the win" {
   set_time_limit(120s)
   source = Source.made(each(Made.all))
-  sitting = sit_down(source, solution(source), each(Screen.all))
+  sitting = sit_down(source, source.sample().shortest_list(), each(Screen.all))
   sitting.check_on(0)
   sitting.check_after(10, 1)
   sitting.check_on(sitting.model.puzzle.month.last_date)
@@ -357,7 +332,7 @@ test "after a change, the whole picture is the new list's, on the same day" {
     (Source.made(:six_things), Screen.phone),
   )
 
-  winner = solution(source)
+  winner = source.sample().shortest_list()
   var sitting = sit_down(source, winner, screen)
 
   // This pauses halfway from the 23rd to the 24th.
@@ -377,10 +352,10 @@ fn Plan.list(self, source: Source) -> List<Int> {
     :steady(pick) => {
       // The late piano can only be juggled by the longest list.
       length = if source is :made(_) { 7 } else { 7 - Int(pick) % 3 }
-      patterns = solver.steady_patterns(source.challenge().puzzle.arrivals, length)
+      patterns = solver.steady_patterns(source.sample().given.puzzle.arrivals, length)
       patterns[Int(pick) % patterns.size].heights.map(height => Int(height))
     }
-    :winning => solution(source)
+    :winning => source.sample().shortest_list()
   }
 }
 

@@ -1,27 +1,16 @@
 // Where the controls and the verdict are in the window.
-import json
-import test_tabs { BoundingBox, BrowserTab, css, open_blank_tab, wait }
-import ../helpers { Silence, as_saved, full_december, store, verdict, write }
+import test_tabs { BoundingBox, BrowserTab, css, wait }
+import ../helpers { Silence, as_saved, open_puzzle, press_all, store, verdict, write }
 import ../rules/calendar { Month }
-import ../rules/solver
-import ../rules/year
+import ../samples { december, full_december, pile_up }
 import ../speaker { Speaker }
 
 with test_tabs, Speaker = Silence {}
 
-// All five things come down on the 11th, which gives the longest verdict.
-fn crowded_december(width: Int, height: Int) -> BrowserTab {
-  tab = open_blank_tab()
-  tab.resize(width, height)
-  store(tab, "drafts", [("december", as_saved([10, 9, 8, 7, 6]))])
-  tab.visit("/?month=december")
-  tab
-}
-
 fn places(tab: BrowserTab) -> List<BoundingBox> { tab.bounding_boxes(css(".controls > *, .tile")) }
 
 test "on a phone, the slider and the start button stay still at a double catch" {
-  tab = crowded_december(each(320, 360, 390), 740)
+  tab = open_puzzle(december(), each(320, 360, 390), 740, list: pile_up)
   before = places(tab)
   for date in ["10", "11"] {
     tab.type("Day of the month", date)
@@ -77,7 +66,7 @@ fn Watch.check(self, headline: Str) {
 test "in any window, the controls stay still as a month goes wrong, and every verdict is in sight" {
   set_time_limit(120s)
   (width, height, most_covered) = each(windows)
-  tab = crowded_december(width, height)
+  tab = open_puzzle(december(), width, height, list: pile_up)
   watched = watch(tab, width, height, most_covered)
   for (date, headline) in [
     ("10", "Friday the 10th"),
@@ -92,7 +81,7 @@ test "in any window, the controls stay still as a month goes wrong, and every ve
 test "a medal's button and a hint fit beside the average, and make the dock no taller" {
   set_time_limit(120s)
   (width, height, _) = each(windows.filter(window => window.2 is not none))
-  tab = crowded_december(width, height)
+  tab = open_puzzle(december(), width, height, list: pile_up)
   dock = tab.bounding_box(css(".dock"))
   store(tab, "wins", [("december", as_saved([9, 7, 5, 3, 1]))])
   tab.click("Hint")
@@ -107,15 +96,14 @@ test "a medal's button and a hint fit beside the average, and make the dock no t
 test "in any window, the controls stay still at a win, and at the last win of the year" {
   set_time_limit(120s)
   (width, height, most_covered) = each(windows)
-  tab = crowded_december(width, height)
-  for key in "9 7 5 3 1".words() { tab.press(key) }
+  tab = open_puzzle(december(), width, height, list: pile_up)
+  press_all(tab, "9 7 5 3 1")
   watched = watch(tab, width, height, most_covered)
   tab.type("Day of the month", "31")
   watched.check("A perfect month!")
 
   store(tab, "wins", Month.all.map(month => {
-    found = solver.shortest_solution(year.puzzle_for(month)) else panic("there's no solution")
-    (Text(month.name), json.encode(found))
+    (Text(month.name), as_saved(samples.of_month(month).shortest_list()))
   }))
 
   watched.check("A perfect month!")
@@ -125,8 +113,8 @@ test "in any window, the controls stay still at a win, and at the last win of th
 test "the controls stay still as changes on the last day go from verdict to verdict" {
   set_time_limit(120s)
   (width, height, most_covered) = each(windows.filter(window => window.0 is 320 | 640 | 1000))
-  tab = crowded_december(width, height)
-  for key in "9 7 5 3 1".words() { tab.press(key) }
+  tab = open_puzzle(december(), width, height, list: pile_up)
+  press_all(tab, "9 7 5 3 1")
 
   // Each list has its own places, since the sentence about its average may take a second line.
   tab.focus("Throw 1")
@@ -144,7 +132,7 @@ test "the controls stay still as changes on the last day go from verdict to verd
 
 test "the slider is at least 100 pixels long, and the start button's words still fit" {
   set_time_limit(120s)
-  tab = crowded_december(320, 740)
+  tab = open_puzzle(december(), 320, 740, list: pile_up)
   for height in [740, 480] {
     for width in [320, 360, 389, 390, 640] {
       tab.resize(width, height)
@@ -157,9 +145,7 @@ test "the slider is at least 100 pixels long, and the start button's words still
 test "the fullest made month keeps the controls still too, with its whole hint showing" {
   set_time_limit(120s)
   (width, height, most_covered) = each(windows.filter(window => window.0 is 320 | 640 | 1000))
-  tab = open_blank_tab()
-  tab.resize(width, height)
-  tab.visit(full_december("W".repeat(20)))
+  tab = open_puzzle(full_december("W".repeat(20)), width, height)
   write(tab, [10, 11, 9, 3, 3, 4, 2])
   for _ in 0..7 { tab.click("Hint") }
   for part in tab.bounding_boxes(css(".balance, .hint > *, .length")) {

@@ -1,10 +1,10 @@
 import test_tabs { css, open_tab, wait }
-import ../challenge { Challenge, Origin }
+import ../challenge { Origin }
 import ../helpers { Silence, try_list, verdict, write }
 import ../rules/address
 import ../rules/calendar { Month }
 import ../rules/lucky_dip { Difficulty, Ticket }
-import ../rules/solver
+import ../samples { Sample }
 import ../speaker { Speaker }
 
 with test_tabs, Speaker = Silence {}
@@ -70,27 +70,23 @@ test "only a win sets off fireworks" {
   expect tab.count(css(".firework")) == 3
 }
 
-// Puzzles of each kind, with their addresses.
-fn assorted_puzzles() -> List<(Text, Challenge)> {
-  months = Month.all.map(month => ("/?month={month.name}", challenge.of_month(month)))
-  dips = Difficulty.all.flat_map(dip => {
-    List.filled_by(3, n => ("/?dip={dip.name}&ticket={n}", challenge.of_ticket(dip, Ticket(n))))
-  })
-
-  copies = (months[..2] + dips[..2]).map(((_, given)) => address.write(given.puzzle))
-  months + dips + copies.map(query => ("/?{query}", challenge.of_address(query)))
+// Puzzles of each kind.
+fn assorted_puzzles() -> List<Sample> {
+  months = Month.all.map(samples.of_month)
+  dips = Difficulty.all.flat_map(dip => List.filled_by(3, n => samples.of_ticket(dip, Ticket(n))))
+  copies = (months[..2] + dips[..2]).map(each => samples.of_query(address.write(each.given.puzzle)))
+  months + dips + copies
 }
 
 test "a longer win promises a star just when the shortest list then earns one" {
   set_time_limit(120s)
   var kinds_tried = Set<Origin>()
-  for (link, given) in assorted_puzzles() {
-    found = solver.shortest_solution(given.puzzle) else panic("every puzzle can be won")
-    shortest = found.heights.map(height => Int(height))
+  for sample in assorted_puzzles() {
+    shortest = sample.shortest_list()
     if shortest.size > 3 { continue }
 
-    kinds_tried.add(given.origin)
-    tab = open_tab(link, browser: link)
+    kinds_tried.add(sample.given.origin)
+    tab = open_tab(sample.address, browser: sample.address)
     try_list(tab, shortest + shortest)
     [headline, advice] = verdict(tab) else panic("a verdict has two parts")
     try_list(tab, shortest)

@@ -1,5 +1,9 @@
-import test_tabs { BrowserTab, css, open_blank_tab, open_tab, wait }
-import ../helpers { Silence, heights, is_day_in_sight, spans, today, try_list, verdict, write }
+import test_tabs { BrowserTab, css, open_tab, wait }
+import ../helpers {
+  Silence, carry_on_from, heights, is_day_in_sight, open_puzzle, spans, today, try_list, verdict,
+  write,
+}
+import ../samples { january }
 import ../speaker { Speaker }
 
 with test_tabs, Speaker = Silence {}
@@ -27,8 +31,7 @@ test "dragging from one day to another sets the throw that the first day uses" {
 
 test "a drag shows where the throw would land, in every row on its way, and stops at 14 days" {
   set_time_limit(120s)
-  tab = open_tab("/")
-  tab.resize(500, 1600)
+  tab = open_puzzle(january(), 500, 1600)
   begin_drag(tab, 9, 30)
   expect tab.texts(css("#row-11 .aim text")) == ["14"]
   for row in ["#row-0", "#row-11", "#row-22"] {
@@ -67,10 +70,7 @@ test "a drag still works if the list gets shorter under it" {
 }
 
 test "on a phone, a finger that slides along aims a throw, and one that scrolls doesn't" {
-  tab = open_blank_tab()
-  tab.add_touch_screen()
-  tab.resize(440, 900)
-  tab.visit("/")
+  tab = open_puzzle(january(), 440, 900, has_touch: true)
 
   // In the drawing, the 1st runs from x = 40 to 80, and y = 100 is on its page.
   row = css("#row-0 svg")
@@ -99,8 +99,7 @@ test "a click that slips over the edge of a day leaves the list alone" {
 
 test "a press that barely moves changes nothing, whichever edge of a day it crosses" {
   set_time_limit(120s)
-  tab = open_tab("/")
-  tab.resize(each(440, 800, 1280), 1600)
+  tab = open_puzzle(january(), each(440, 800, 1280), 1600)
   try_list(tab, [4, 2])
 
   // The 2nd runs from x = 80 to 120, and its row ends at y = 200.
@@ -118,8 +117,7 @@ test "a press that barely moves changes nothing, whichever edge of a day it cros
 
 test "a press that barely moves changes nothing, even if the page scrolls under it" {
   set_time_limit(120s)
-  tab = open_tab("/")
-  tab.resize(440, 800)
+  tab = open_puzzle(january(), 440, 800)
   write(tab, [4, 2])
   row = css("#row-0 > svg")
   tab.point_at(row, 100, 100)
@@ -137,8 +135,7 @@ test "a press that barely moves changes nothing, even if the page scrolls under 
 }
 
 test "on a small phone, a drag to the very next day is still far enough" {
-  tab = open_tab("/")
-  tab.resize(320, 1600)
+  tab = open_puzzle(january(), 320, 1600)
   begin_drag(tab, 2, 3)
   tab.pointer_up()
   expect heights(tab) == [1]
@@ -146,8 +143,7 @@ test "on a small phone, a drag to the very next day is still far enough" {
 
 test "a drag doesn't stick when its row goes away" {
   set_time_limit(120s)
-  tab = open_tab("/")
-  tab.resize(500, 1600)
+  tab = open_puzzle(january(), 500, 1600)
   begin_drag(tab, 13, 18)
   tab.resize(1280, 1600)
   tab.hover(css("h1"))
@@ -160,8 +156,7 @@ test "a drag doesn't stick when its row goes away" {
 test "any rewrapping calls a drag off, and the next drag works" {
   set_time_limit(180s)
   (before, after) = each((500, 800), (500, 1280), (800, 500), (800, 1280), (1280, 500), (1280, 800))
-  tab = open_tab("/")
-  tab.resize(before, 1600)
+  tab = open_puzzle(january(), before, 1600)
   begin_drag(tab, 23, 28)
   expect tab.count(css(".aim")) == 1
   tab.resize(after, 1600)
@@ -174,26 +169,16 @@ test "any rewrapping calls a drag off, and the next drag works" {
   expect heights(tab) == [5]
 }
 
-// January with the list 3, playing on from the 9th. The juggler is about to leave the first row.
-fn carrying_on(width: Int, height: Int, has_touch: Bool) -> BrowserTab {
-  tab = open_blank_tab()
-  if has_touch { tab.add_touch_screen() }
-  tab.resize(width, height)
-  tab.visit("/?month=january")
-  tab.set_frame_rate(10)
-  tab.type("Day of the month", "9")
-  wait(500ms)
-  tab.click("Carry on")
-  tab
-}
-
 fn first_row_top(tab: BrowserTab) -> F64 { tab.bounding_box(css("#row-0")).y }
 
 test "a drag while the month plays writes the throw that was aimed, by finger or by mouse" {
   set_time_limit(120s)
   (from, to) = each((1, 5), (4, 6))
   (width, height, has_touch) = each((360, 740, true), (390, 844, false))
-  tab = carrying_on(width, height, has_touch)
+  tab = open_puzzle(january(), width, height, has_touch: has_touch, frame_rate: 10)
+
+  // The juggler is about to leave the first row.
+  carry_on_from(tab, 9)
   top = first_row_top(tab)
   row = css("#row-0 > svg")
   for step in 0..=4 {
@@ -220,7 +205,8 @@ test "a drag while the month plays writes the throw that was aimed, by finger or
 
 test "a press holds the page while the month plays on, and letting go follows the juggler again" {
   set_time_limit(120s)
-  tab = carrying_on(390, 844, false)
+  tab = open_puzzle(january(), 390, 844, frame_rate: 10)
+  carry_on_from(tab, 9)
   point_at_date(tab, 1)
   top = first_row_top(tab)
   tab.pointer_down()

@@ -1,5 +1,6 @@
 import test_tabs { BrowserTab, css, open_tab }
-import ../helpers { Silence, numbers, spans, try_list, write }
+import ../helpers { Silence, numbers, open_puzzle, spans, try_list, write }
+import ../samples { december, pile_up }
 import ../speaker { Speaker }
 
 with test_tabs, Speaker = Silence {}
@@ -32,9 +33,8 @@ test "a thing's trails, and the discs that it was thrown from, are in its own co
 
 test "on a phone, five things that come down on a row's first day are all in the picture" {
   set_time_limit(120s)
-  tab = open_tab("/?month=december")
-  tab.resize(360, 740)
-  try_list(tab, [10, 9, 8, 7, 6])
+  tab = open_puzzle(december(), 360, 740)
+  try_list(tab, pile_up)
 
   // The 11th begins the second row, which runs from x = 440. A thing is 25 wide.
   for thing in ["trumpet", "piano", "cat", "boot", "cake"] {

@@ -1,24 +1,17 @@
 // Keeping the juggler's day in sight.
-import test_tabs { BrowserTab, becomes_true, css, open_blank_tab, wait }
-import ../helpers { Silence, as_saved, is_day_in_sight, press_all, store, today, verdict, write }
+import test_tabs { BrowserTab, becomes_true, css, wait }
+import ../helpers { Silence, is_day_in_sight, open_puzzle, press_all, today, verdict, write }
+import ../samples { december, january, pile_up }
 import ../speaker { Speaker }
 
 with test_tabs, Speaker = Silence {}
-
-fn january(width: Int, height: Int) -> BrowserTab {
-  tab = open_blank_tab()
-  tab.resize(width, height)
-  tab.visit("/?month=january")
-  tab.set_frame_rate(4)
-  tab
-}
 
 fn play_to(tab: BrowserTab, date: Int) { expect becomes_true(12s, () => today(tab) >= date) }
 
 test "in a short window, each day is in sight as it's played, and so is the last under its verdict" {
   set_time_limit(180s)
   (width, height) = each((960, 540), (911, 512), (960, 600), (600, 560))
-  tab = january(width, height)
+  tab = open_puzzle(january(), width, height, frame_rate: 4)
   press_all(tab, "4 2 enter")
   for date in 1..=31 {
     play_to(tab, date)
@@ -30,7 +23,7 @@ test "in a short window, each day is in sight as it's played, and so is the last
 }
 
 test "in a short window, the slider brings its day into sight" {
-  tab = january(960, 540)
+  tab = open_puzzle(january(), 960, 540, frame_rate: 4)
   press_all(tab, "4 2")
   for (date, thing) in [(19, "teapot"), (5, "ball")] {
     tab.type("Day of the month", "{date}")
@@ -48,18 +41,6 @@ const windows: List<(Int, Int)> = [
   (320, 300), (639, 190), (740, 300), (1280, 360), (1920, 420),
 ]
 
-// In December this ends on the 11th, with the longest verdict.
-const crash = [10, 9, 8, 7, 6]
-
-fn december(width: Int, height: Int, list: [Int]) -> BrowserTab {
-  tab = open_blank_tab()
-  tab.resize(width, height)
-  store(tab, "drafts", [("december", as_saved(list))])
-  tab.visit("/?month=december")
-  tab.set_frame_rate(4)
-  tab
-}
-
 fn scroll(tab: BrowserTab, down: F64) { tab.scroll_by(css("html"), 0, down) }
 
 fn scrolled(tab: BrowserTab) -> F64 { -tab.bounding_box(css(".masthead")).y }
@@ -67,7 +48,8 @@ fn scrolled(tab: BrowserTab) -> F64 { -tab.bounding_box(css(".masthead")).y }
 test "in any window, the day is in sight from the start of play to its verdict" {
   set_time_limit(180s)
   (width, height) = each(windows)
-  tab = december(width, height, each(crash.list(), [9, 7, 5, 3, 1]))
+  list = each(pile_up.list(), [9, 7, 5, 3, 1])
+  tab = open_puzzle(december(), width, height, list: list, frame_rate: 4)
   tab.click("Start the month")
   play_to(tab, 1)
   while tab.is_visible("Pause") {
@@ -82,7 +64,7 @@ test "in any window, the day is in sight from the start of play to its verdict" 
 test "in any window with a dock, the slider brings any day into sight, from anywhere on the page" {
   set_time_limit(180s)
   (width, height) = each(windows.filter(window => window.0 < 1000 and window.1 >= 500))
-  tab = december(width, height, [9, 7, 5, 3, 1])
+  tab = open_puzzle(december(), width, height, list: [9, 7, 5, 3, 1], frame_rate: 4)
   for (down, date) in [(0.0, 31), (0.0, 1), (3000.0, 2), (-3000.0, 3), (0.0, 17), (0.0, 16)] {
     scroll(tab, down)
     tab.type("Day of the month", "{date}")
@@ -92,14 +74,14 @@ test "in any window with a dock, the slider brings any day into sight, from anyw
 
   // The verdict grows, and the day stays the same.
   tab.type("Day of the month", "11")
-  write(tab, crash)
+  write(tab, pile_up)
   wait(500ms)
   expect verdict(tab)[0].starts_with("Double catch") and is_day_in_sight(tab, height)
 }
 
 test "the day stays in sight as the window changes during play" {
   set_time_limit(180s)
-  tab = december(390, 844, [9, 7, 5, 3, 1])
+  tab = open_puzzle(december(), 390, 844, list: [9, 7, 5, 3, 1], frame_rate: 4)
   tab.click("Start the month")
   play_to(tab, 1)
   for (width, height) in windows {
@@ -112,7 +94,7 @@ test "the day stays in sight as the window changes during play" {
 test "a player can scroll away during play, and is brought back once they stop" {
   set_time_limit(180s)
   (width, height) = each((360, 740), (320, 300), (1280, 360))
-  tab = december(width, height, [9, 7, 5, 3, 1])
+  tab = open_puzzle(december(), width, height, list: [9, 7, 5, 3, 1], frame_rate: 4)
   tab.click("Start the month")
   play_to(tab, 9)
   for down in [3000.0, -10.0, -10.0, -10.0] {
@@ -127,7 +109,7 @@ test "a player can scroll away during play, and is brought back once they stop" 
 }
 
 test "the sky is shown too where there's room, and a stopped month stays where it's scrolled to" {
-  tab = december(390, 844, [9, 7, 5, 3, 1])
+  tab = open_puzzle(december(), 390, 844, list: [9, 7, 5, 3, 1], frame_rate: 4)
   for (date, row) in [("25", "#row-22"), ("3", "#row-0"), ("25", "#row-22"), ("0", "#row-0")] {
     tab.type("Day of the month", date)
     wait(500ms)
@@ -147,7 +129,7 @@ test "the sky is shown too where there's room, and a stopped month stays where i
 }
 
 test "a calendar in one row comes back with its sky, and isn't moved while its day is in sight" {
-  tab = january(844, 390)
+  tab = open_puzzle(january(), 844, 390, frame_rate: 4)
   scroll(tab, 3000.0)
   tab.press("enter")
   play_to(tab, 1)

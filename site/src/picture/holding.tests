@@ -1,19 +1,17 @@
 // The page holds still under any kind of press, and follows the juggler after any end to it.
-import test_tabs { BrowserTab, becomes_true, css, open_blank_tab, wait }
-import ../helpers { Silence, heights, is_day_in_sight, press_all, today }
+import test_tabs { BrowserTab, becomes_true, css, wait }
+import ../helpers {
+  Silence, carry_on_from, heights, is_day_in_sight, open_puzzle, press_all, today,
+}
+import ../samples { january }
 import ../speaker { Speaker }
 
 with test_tabs, Speaker = Silence {}
 
 // The juggler is about to leave the first row, in a window that has to scroll to show the next.
-fn playing(width: Int, height: Int) -> BrowserTab {
-  tab = open_blank_tab()
-  tab.add_touch_screen()
-  tab.resize(width, height)
-  tab.visit("/?month=january")
-  tab.set_frame_rate(4)
-  tab.type("Day of the month", if width < 640 { "8" } else { "14" })
-  tab.click("Carry on")
+fn near_end_of_row(width: Int, height: Int) -> BrowserTab {
+  tab = open_puzzle(january(), width, height, has_touch: true, frame_rate: 4)
+  carry_on_from(tab, if width < 640 { 8 } else { 14 })
   wait(500ms)
   tab
 }
@@ -57,7 +55,7 @@ test "the calendar is still for as long as it's pressed, and no press writes wha
   press = each(Press.all)
   (ending, width, height) =
     each((Ending.let_go, 360, 740), (:called_off, 800, 600), (:rewrapped, 440, 480))
-  tab = playing(width, height)
+  tab = near_end_of_row(width, height)
   press.begin(tab)
   expect_still(tab, () => wait(2500ms))
   expect tab.is_visible("Pause") and not is_day_in_sight(tab, height)
@@ -77,7 +75,7 @@ test "the calendar is still if the month ends or the list is typed under a press
   set_time_limit(120s)
   (width, height) = each((360, 740), (440, 480))
   keys = each("", "4 2", "4 2 enter")
-  tab = playing(width, height)
+  tab = near_end_of_row(width, height)
   Press.mouse.begin(tab)
   expect_still(tab, () => {
     wait(1s)
@@ -92,7 +90,7 @@ test "the calendar is still if the month ends or the list is typed under a press
 }
 
 test "the page follows the slider while that's held" {
-  tab = playing(390, 844)
+  tab = near_end_of_row(390, 844)
   slider = tab.bounding_box("Day of the month")
   tab.point_at("Day of the month", 10, 10)
   tab.pointer_down()

@@ -1,22 +1,16 @@
-import test_tabs { BrowserTab, css, open_blank_tab, wait }
-import ../helpers { Silence, full_december }
+import test_tabs { css, wait }
+import ../helpers { Silence, open_puzzle }
 import ../rules/calendar { Month }
+import ../samples { full_december, january }
 import ../speaker { Speaker }
 
 with test_tabs, Speaker = Silence {}
-
-fn open_at(width: Int, address: Str) -> BrowserTab {
-  tab = open_blank_tab()
-  tab.resize(width, 800)
-  tab.visit(address)
-  tab
-}
 
 test "no tags, stamps or captions overlap in the fullest month, or leave the window" {
   set_time_limit(120s)
   width = each(1280, 800, 360)
   occasion = each("abcdefghijklmnopqrst", "W".repeat(20), "🎂".repeat(20))
-  tab = open_at(width, full_december(occasion))
+  tab = open_puzzle(full_december(occasion), width, 800)
   tab.click("Skip to the end")
   wait(1s)
   expect tab.count(css(".stamp")) == 8 and not tab.overflows_horizontally(css("html"))
@@ -34,7 +28,7 @@ test "no tags, stamps or captions overlap in the fullest month, or leave the win
 
 test "the months of the year keep their captions whole" {
   set_time_limit(120s)
-  tab = open_at(each(1280, 800, 360), "/")
+  tab = open_puzzle(january(), each(1280, 800, 360), 800)
   for month in Month.all {
     tab.visit("/?month={month.name}")
     for appointment in tab.texts(css(".diary .when")) {

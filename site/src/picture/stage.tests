@@ -1,14 +1,9 @@
-import test_tabs { BrowserTab, css, open_tab, wait }
-import ../helpers { Silence, hands, heights, try_list, write }
+import test_tabs { css, open_tab, wait }
+import ../helpers { Silence, hands, heights, open_puzzle, try_list, write }
+import ../samples { december, january }
 import ../speaker { Speaker }
 
 with test_tabs, Speaker = Silence {}
-
-fn phone(address: Str) -> BrowserTab {
-  tab = open_tab(address)
-  tab.resize(360, 740)
-  tab
-}
 
 test "the calendar wraps to fit the window, with each day shown once and the run unchanged" {
   tab = open_tab("/")
@@ -22,14 +17,14 @@ test "the calendar wraps to fit the window, with each day shown once and the run
 }
 
 test "the longest list fits on a phone" {
-  tab = phone("/?month=december")
+  tab = open_puzzle(december(), 360, 740)
   write(tab, [10, 5, 5, 5, 5, 5, 5])
   tab.click("Hint")
   expect not tab.overflows_horizontally(css("html"))
 }
 
 test "on a phone, the window follows the juggler down the page" {
-  tab = phone("/")
+  tab = open_puzzle(january(), 360, 740)
   tab.type("Day of the month", "25")
   wait(1s)
   (today, dock) = (tab.bounding_box(css(".page.today")), tab.bounding_box(css(".dock")))
@@ -37,8 +32,7 @@ test "on a phone, the window follows the juggler down the page" {
 }
 
 test "a short window follows the juggler as the month plays, up to its last catch" {
-  tab = open_tab("/")
-  tab.resize(320, 480)
+  tab = open_puzzle(january(), 320, 480)
   write(tab, [10, 9])
   tab.set_frame_rate(4)
   tab.click("Start the month")
@@ -48,8 +42,7 @@ test "a short window follows the juggler as the month plays, up to its last catc
 }
 
 test "a throw can be dragged into the next row" {
-  tab = open_tab("/")
-  tab.resize(500, 1400)
+  tab = open_puzzle(january(), 500, 1400)
   tab.drag(css(".page[data-date='9'] .date"), css(".page[data-date='14'] .date"))
   expect heights(tab) == [5]
 }

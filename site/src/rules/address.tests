@@ -1,13 +1,12 @@
+import ../samples { three_things }
 import ./year
-
-const landings = "first=1-ball&first=2-melon&first=3-teapot"
 
 test "the README's address is written and read as it says" {
   var puzzle = year.puzzle_for(:january)
   puzzle.appointments.truncate(1)
-  expect write(puzzle) == "{landings}&diary=5-ball-the+match&made=january"
+  expect write(puzzle) == "{three_things}&diary=5-ball-the+match&made=january"
   expect open(write(puzzle)) == puzzle
-  expect open("made=january&diary=5-ball-the%20match&from=a+friend&{landings}") == puzzle
+  expect open("made=january&diary=5-ball-the%20match&from=a+friend&{three_things}") == puzzle
 }
 
 test "any month comes back from its address, with its entries in their order" (puzzle: Puzzle) {
@@ -42,18 +41,21 @@ test "nonsense in any part can't be read" {
     "diary=5-anvil-tea&made=may",
   )
 
-  expect open("{landings}&diary=4-ball-tea&{query}") fails :unreadable
+  expect open("{three_things}&diary=4-ball-tea&{query}") fails :unreadable
 }
 
 test "a month that breaks a limit or can't be juggled is refused with the reason" {
-  expect open("{landings}&first=15-cat&diary=4-ball-tea&made=may") fails :stray_landing(:cat, 15)
-  expect open("{landings}&diary=32-ball-tea&made=may") fails :stray_appointment(32)
-  expect open("{landings}&made=may") fails :outside_limits([:appointment_count(0)])
-  expect open("{landings}&diary=31-ball-tea&made=june") fails :outside_limits([
+  expect open("{three_things}&first=15-cat&diary=4-ball-tea&made=may") fails :stray_landing(
+    :cat,
+    15,
+  )
+  expect open("{three_things}&diary=32-ball-tea&made=may") fails :stray_appointment(32)
+  expect open("{three_things}&made=may") fails :outside_limits([:appointment_count(0)])
+  expect open("{three_things}&diary=31-ball-tea&made=june") fails :outside_limits([
     :not_in_month(:june, 31),
   ])
   late_piano = "first=1-cat&first=9-piano&diary=1-cat-tea&made=may"
   expect open(late_piano) fails :not_juggled(_, :blames_landings)
-  early_ball = "{landings}&diary=2-ball-tea&made=may"
+  early_ball = "{three_things}&diary=2-ball-tea&made=may"
   expect open(early_ball) fails :not_juggled(_, :blames_appointment(_, _))
 }
