@@ -11,15 +11,15 @@ async function dragWith(tab, button) {
   await tab.mouse("mouseMoved", button, ".page[data-date='5']");
   const aimed = await tab.texts(".aim");
   await tab.mouse("mouseReleased", button, ".page[data-date='5']");
-  return { aimed, list: await tab.texts(".tile .height") };
+  return { aimed, list: await tab.heights() };
 }
 
 await check({
   async "a drag with the left button aims a throw"(tab) {
-    assert.deepEqual(await dragWith(tab, "left"), { aimed: ["4"], list: ["4"] });
+    assert.deepEqual(await dragWith(tab, "left"), { aimed: ["4"], list: [4] });
   },
 
   async "a drag with the right button draws no arc, and leaves the list alone"(tab) {
-    assert.deepEqual(await dragWith(tab, "right"), { aimed: [], list: ["3"] });
+    assert.deepEqual(await dragWith(tab, "right"), { aimed: [], list: [3] });
   },
 });

@@ -64,10 +64,6 @@ async function expectAlwaysToFit(tab) {
   }
 }
 
-const click = (tab, selector, text = "") => tab.run((selector, text) => {
-  [...document.querySelectorAll(selector)].find(each => each.textContent.includes(text)).click();
-}, selector, text);
-
 const things = ["1-trumpet", "2-piano", "3-cat", "4-boot", "5-cake", "6-ball"];
 const diary = ["9-boot", "13-piano", "17-piano", "23-cake", "24-boot", "25-cat", "26-piano", "31-trumpet"];
 const fullestMonth = "/?" + [
@@ -82,19 +78,15 @@ const screens = {
     await tab.runOnLoad(() => localStorage.setItem("wins", '{"patterns":{"december":{"heights":[9,7,5,3,1]}}}'));
     await tab.saveDraft("december", [14, 13, 12, 11, 10, 14, 14]);
     await tab.visit("/?month=december");
-    await click(tab, ".hint button");
-    await click(tab, ".skip");
+    await tab.click(".hint button");
+    await tab.click(".skip");
   },
 
   async "the fullest made month, won, with its hint"(tab) {
     await tab.visit(fullestMonth);
-    for (const [place, height] of [10, 11, 9, 3, 3, 4, 2].entries()) {
-      if (place > 0) await click(tab, "[aria-label='Add a throw']");
-      const change = `[aria-label='${height > 6 ? "Raise" : "Lower"} throw ${place + 1}']`;
-      for (let i = 0; i < Math.abs(height - 6); i++) await click(tab, change);
-      await click(tab, ".hint button");
-    }
-    await click(tab, ".skip");
+    await tab.write([10, 11, 9, 3, 3, 4, 2]);
+    for (let i = 0; i < 7; i++) await tab.click(".hint button");
+    await tab.click(".skip");
     await tab.until(() => document.querySelector(".verdict.won") !== null);
   },
 
@@ -105,24 +97,24 @@ const screens = {
     await tab.runOnLoad(text => localStorage.setItem("wins", text), JSON.stringify({ patterns }));
     await tab.saveDraft("december", patterns.december.heights);
     await tab.visit("/?month=december");
-    await click(tab, ".skip");
+    await tab.click(".skip");
     await tab.until(() => document.querySelector(".year-end") !== null);
   },
 
   async "the maker at its fullest"(tab) {
     await tab.visit(fullestMonth);
-    await click(tab, "button", "Change this month");
+    await tab.click("button", "Change this month");
     await tab.until(() => document.querySelector(".ruling.good") !== null);
   },
 
   async "the help"(tab) {
     await tab.visit("/");
-    await click(tab, "button", "How to play");
+    await tab.click("button", "How to play");
   },
 
   async "the lucky dip's menu"(tab) {
     await tab.visit("/?dip=fiendish&ticket=99999");
-    await click(tab, "button", "Lucky dip");
+    await tab.click("button", "Lucky dip");
   },
 
   async "a bad address"(tab) { await tab.visit("/?dip=gentle"); },

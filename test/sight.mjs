@@ -18,14 +18,8 @@ const month = "/?" + things.map(each => `first=${each}`).join("&") + "&diary=12-
 
 async function openTallestDock(tab) {
   await tab.visit(month);
-  await tab.run(async () => {
-    const click = selector => { document.querySelector(selector).click(); return new Promise(done => setTimeout(done)); };
-    for (let place = 1; place <= 6; place++) {
-      if (place > 1) await click("[aria-label='Add a throw']");
-      for (let height = 6; height < 12 - place; height++) await click(`[aria-label='Raise throw ${place}']`);
-    }
-    await click(".hint button");
-  });
+  await tab.write([11, 10, 9, 8, 7, 6]);
+  await tab.click(".hint button");
 }
 
 // Each window is the shortest that README.md allows for the font, with a dock.

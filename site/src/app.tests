@@ -1,5 +1,5 @@
 import test_tabs { css, open_tab }
-import ./helpers { Silence, hands, open_puzzle, refusal, spans }
+import ./helpers { Silence, open_puzzle, refusal }
 import ./samples { january }
 
 with test_tabs, Speaker = Silence {}
@@ -55,36 +55,6 @@ test "the help opens and closes, and digits that are typed over it leave the lis
   tab.click("How to play")
   tab.click("Let's juggle")
   expect tab.count(css("dialog")) == 0
-}
-
-// This works out January for itself, and reads the page back against it.
-test "whatever the list, the calendar and the trails show what the rules say" (code: u16) {
-  set_time_limit(180s)
-  list = List.filled_by(Int(code) % 3 + 1, place => Int(code) / 3 / 9.pow(place) % 9 + 1)
-  tab = open_tab("/")
-  for height in list { tab.press("{height}") }
-  tab.click("Skip to the end")
-
-  var due = List.filled(41, List<Text>()), expected = List<Text>()
-  for i, thing in ["ball", "melon", "teapot"] { due[i + 1].push(thing) }
-  var ball_trails: List<(F64, F64)> = [(-1.0, 1.0)]
-  for date in 1..=31 {
-    hand: Text = match due[date] {
-      [] => "empty"
-      [thing] => thing
-      else => "crash"
-    }
-
-    expected.push(hand)
-    if hand == "crash" { break }
-    lands = date + list[(date - 1) % list.size]
-    if hand != "empty" { due[lands].push(hand) }
-    if hand == "ball" { ball_trails.push((F64(date), F64(lands))) }
-  }
-
-  ball_trails.retain(trail => trail.1 <= F64(expected.size))
-  expect hands(tab) == expected and tab.count(css(".flying")) == 3
-  expect spans(tab, ".trail[data-thing=ball]") == ball_trails
 }
 
 test "clicking and typing at random never breaks the page" {

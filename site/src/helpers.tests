@@ -45,6 +45,12 @@ pub fn press_all(tab: BrowserTab, keys: Str) {
   for key in keys.words() { tab.press(key) }
 }
 
+pub fn point_at_date(tab: BrowserTab, date: Int) {
+  tab.hover(css(".page[data-date='{date}'] .date"))
+}
+
+pub fn first_row_top(tab: BrowserTab) -> F64 { tab.bounding_box(css("#row-0")).y }
+
 // Writes a list with the buttons alone.
 pub fn write(tab: BrowserTab, wanted: [Int]) {
   while heights(tab).size < wanted.size { tab.click("Add a throw") }

@@ -1,5 +1,5 @@
 // Reads the whole picture back against the model, in any month, in any window and at any moment.
-import test_tabs { BrowserTab, becomes_true, css }
+import test_tabs { BrowserTab, becomes_true, css, open_tab }
 import time as real_time
 import ./helpers { Silence, hands, numbers, open_puzzle, spans, today, verdict, write }
 import ./model { Model, Throw }
@@ -315,6 +315,21 @@ test "a made month is drawn as the rules say, from last month's throws to the wi
   sitting.check_on(0)
   sitting.check_after(10, 1)
   sitting.check_on(sitting.model.puzzle.month.last_date)
+}
+
+test "whatever list is typed, January's calendar and trails show what the rules say" (code: u16) {
+  set_time_limit(180s)
+  list = List.filled_by(Int(code) % 3 + 1, place => Int(code) / 3 / 9.pow(place) % 9 + 1)
+  tab = open_tab("/")
+  for height in list { tab.press("{height}") }
+  tab.click("Skip to the end")
+
+  expected = model.work_out(samples.january().given.puzzle, list)
+  landed =
+    expected.throws.filter(throw => throw.thing == "ball" and throw.to <= expected.hands.size)
+  expect hands(tab) == expected.hands and tab.count(css(".flying")) == 3
+  expect spans(tab, ".trail[data-thing=ball]")
+    == landed.map(throw => (F64(throw.from), F64(throw.to)))
 }
 
 // Changes the list with the buttons, and expects the new one to be shown on a day.

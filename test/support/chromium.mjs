@@ -91,6 +91,25 @@ class Tab {
 
   box(selector) { return this.run(each => document.querySelector(each).getBoundingClientRect().toJSON(), selector); }
 
+  // Clicks the first match that has this text, without a gesture.
+  click(selector, text = "") {
+    return this.run((selector, text) => {
+      [...document.querySelectorAll(selector)].find(each => each.textContent.includes(text)).click();
+    }, selector, text);
+  }
+
+  async heights() { return (await this.texts(".tile .height")).map(Number); }
+
+  // Writes a list with the buttons alone. It can't be shorter than the one that's there.
+  async write(wanted) {
+    for (const [place, height] of wanted.entries()) {
+      if (place === (await this.heights()).length) await this.click("[aria-label='Add a throw']");
+      const change = height - (await this.heights())[place];
+      const button = `[aria-label='${change > 0 ? "Raise" : "Lower"} throw ${place + 1}']`;
+      for (let i = 0; i < Math.abs(change); i++) await this.click(button);
+    }
+  }
+
   // Moves the slider to each date in turn, without a gesture.
   setDays(...dates) {
     return this.run(dates => {

@@ -1,14 +1,12 @@
 import test_tabs { BrowserTab, css, open_tab, wait }
 import ../helpers {
-  Silence, carry_on_from, heights, is_day_in_sight, open_puzzle, spans, today, try_list, verdict,
-  write,
+  Silence, carry_on_from, first_row_top, heights, is_day_in_sight, open_puzzle, point_at_date,
+  spans, today, try_list, verdict, write,
 }
 import ../samples { january }
 import ../speaker { Speaker }
 
 with test_tabs, Speaker = Silence {}
-
-fn point_at_date(tab: BrowserTab, date: Int) { tab.hover(css(".page[data-date='{date}'] .date")) }
 
 fn begin_drag(tab: BrowserTab, from: Int, to: Int) {
   point_at_date(tab, from)
@@ -27,6 +25,12 @@ test "dragging from one day to another sets the throw that the first day uses" {
   begin_drag(tab, 1, 30)
   tab.pointer_up()
   expect heights(tab) == [14, 6]
+}
+
+test "a throw can be dragged into the next row" {
+  tab = open_puzzle(january(), 500, 1400)
+  tab.drag(css(".page[data-date='9'] .date"), css(".page[data-date='14'] .date"))
+  expect heights(tab) == [5]
 }
 
 test "a drag shows where the throw would land, in every row on its way, and stops at 14 days" {
@@ -169,8 +173,6 @@ test "any rewrapping calls a drag off, and the next drag works" {
   expect heights(tab) == [5]
 }
 
-fn first_row_top(tab: BrowserTab) -> F64 { tab.bounding_box(css("#row-0")).y }
-
 test "a drag while the month plays writes the throw that was aimed, by finger or by mouse" {
   set_time_limit(120s)
   (from, to) = each((1, 5), (4, 6))
@@ -201,18 +203,4 @@ test "a drag while the month plays writes the throw that was aimed, by finger or
   if to - from == 2 { expect verdict(tab)[0] == "Double catch on Sunday the 3rd!" }
   tab.reload()
   expect heights(tab) == [to - from]
-}
-
-test "a press holds the page while the month plays on, and letting go follows the juggler again" {
-  set_time_limit(120s)
-  tab = open_puzzle(january(), 390, 844, frame_rate: 10)
-  carry_on_from(tab, 9)
-  point_at_date(tab, 1)
-  top = first_row_top(tab)
-  tab.pointer_down()
-  wait(1500ms)
-  expect today(tab) > 12 and first_row_top(tab) == top
-  tab.pointer_up()
-  wait(100ms)
-  expect heights(tab) == [3] and tab.is_visible("Pause") and is_day_in_sight(tab, 844)
 }

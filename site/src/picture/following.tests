@@ -1,12 +1,31 @@
 // Keeping the juggler's day in sight.
 import test_tabs { BrowserTab, becomes_true, css, wait }
-import ../helpers { Silence, is_day_in_sight, open_puzzle, press_all, today, verdict, write }
+import ../helpers {
+  Silence, first_row_top, is_day_in_sight, open_puzzle, press_all, today, verdict, write,
+}
 import ../samples { december, january, pile_up }
 import ../speaker { Speaker }
 
 with test_tabs, Speaker = Silence {}
 
 fn play_to(tab: BrowserTab, date: Int) { expect becomes_true(12s, () => today(tab) >= date) }
+
+test "on a phone, the window follows the juggler down the page" {
+  tab = open_puzzle(january(), 360, 740)
+  tab.type("Day of the month", "25")
+  wait(1s)
+  (page, dock) = (tab.bounding_box(css(".page.today")), tab.bounding_box(css(".dock")))
+  expect page.y > 0.0 and page.y + page.height < dock.y
+}
+
+test "a short window follows the juggler as the month plays, up to its last catch" {
+  tab = open_puzzle(january(), 320, 480, frame_rate: 4)
+  write(tab, [10, 9])
+  tab.click("Start the month")
+  wait(5s)
+  page = tab.bounding_box(css(".page.today[data-date='11']"))
+  expect page.y > 0.0 and page.y + page.height < 480.0
+}
 
 test "in a short window, each day is in sight as it's played, and so is the last under its verdict" {
   set_time_limit(180s)
@@ -119,7 +138,7 @@ test "the sky is shown too where there's room, and a stopped month stays where i
   scroll(tab, 3000.0)
   tab.type("Day of the month", "2")
   wait(500ms)
-  expect tab.bounding_box(css("#row-0")).y >= 0.0
+  expect first_row_top(tab) >= 0.0
 
   tab.type("Day of the month", "11")
   scroll(tab, -3000.0)
@@ -133,10 +152,10 @@ test "a calendar in one row comes back with its sky, and isn't moved while its d
   scroll(tab, 3000.0)
   tab.press("enter")
   play_to(tab, 1)
-  expect is_day_in_sight(tab, 390) and tab.bounding_box(css("#row-0")).y >= 0.0
+  expect is_day_in_sight(tab, 390) and first_row_top(tab) >= 0.0
 
   scroll(tab, 100.0)
   place = scrolled(tab)
   wait(2s)
-  expect scrolled(tab) == place and tab.bounding_box(css("#row-0")).y < 0.0
+  expect scrolled(tab) == place and first_row_top(tab) < 0.0
 }

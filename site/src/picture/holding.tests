@@ -1,7 +1,8 @@
 // The page holds still under any kind of press, and follows the juggler after any end to it.
 import test_tabs { BrowserTab, becomes_true, css, wait }
 import ../helpers {
-  Silence, carry_on_from, heights, is_day_in_sight, open_puzzle, press_all, today,
+  Silence, carry_on_from, first_row_top, heights, is_day_in_sight, open_puzzle, point_at_date,
+  press_all, today,
 }
 import ../samples { january }
 import ../speaker { Speaker }
@@ -22,6 +23,20 @@ fn expect_still(tab: BrowserTab, steps: fn()) {
   before = tab.bounding_box(first_row())
   steps()
   expect tab.bounding_box(first_row()) == before
+}
+
+test "a press holds the page while the month plays on, and letting go follows the juggler again" {
+  set_time_limit(120s)
+  tab = open_puzzle(january(), 390, 844, frame_rate: 10)
+  carry_on_from(tab, 9)
+  point_at_date(tab, 1)
+  top = first_row_top(tab)
+  tab.pointer_down()
+  wait(1500ms)
+  expect today(tab) > 12 and first_row_top(tab) == top
+  tab.pointer_up()
+  wait(100ms)
+  expect heights(tab) == [3] and tab.is_visible("Pause") and is_day_in_sight(tab, 844)
 }
 
 type Press = mouse | mouse_off_the_dates | finger | last_of_two_fingers | finger_that_scrolled

@@ -1,6 +1,6 @@
 import test_tabs { css, open_tab, wait }
-import ../helpers { Silence, hands, heights, open_puzzle, try_list, write }
-import ../samples { december, january }
+import ../helpers { Silence, hands, open_puzzle, try_list, write }
+import ../samples { december }
 import ../speaker { Speaker }
 
 with test_tabs, Speaker = Silence {}
@@ -21,30 +21,6 @@ test "the longest list fits on a phone" {
   write(tab, [10, 5, 5, 5, 5, 5, 5])
   tab.click("Hint")
   expect not tab.overflows_horizontally(css("html"))
-}
-
-test "on a phone, the window follows the juggler down the page" {
-  tab = open_puzzle(january(), 360, 740)
-  tab.type("Day of the month", "25")
-  wait(1s)
-  (today, dock) = (tab.bounding_box(css(".page.today")), tab.bounding_box(css(".dock")))
-  expect today.y > 0.0 and today.y + today.height < dock.y
-}
-
-test "a short window follows the juggler as the month plays, up to its last catch" {
-  tab = open_puzzle(january(), 320, 480)
-  write(tab, [10, 9])
-  tab.set_frame_rate(4)
-  tab.click("Start the month")
-  wait(5s)
-  today = tab.bounding_box(css(".page.today[data-date='11']"))
-  expect today.y > 0.0 and today.y + today.height < 480.0
-}
-
-test "a throw can be dragged into the next row" {
-  tab = open_puzzle(january(), 500, 1400)
-  tab.drag(css(".page[data-date='9'] .date"), css(".page[data-date='14'] .date"))
-  expect heights(tab) == [5]
 }
 
 test "the highest arcs stay clear of the month's title and its sentence" {
