@@ -11,6 +11,10 @@ const days_a_second = 3.0
 
 pub type Phase = planning | playing | paused | over
 
+// Play leaves the juggler `at_rest`, at a pause or at the end of the run. The slider, "Skip to the
+// end" and a change of list all stop the month too, and leave them `placed`.
+pub type Motion = playing | at_rest | placed
+
 pub helper game(given: Challenge) {
   pub live origin = given.origin
   pub live puzzle = given.puzzle
@@ -30,10 +34,9 @@ pub helper game(given: Challenge) {
   var reached = bookmark.at_start()
   pub live time = @reached.time_in(@run)
   pub live today = @reached.day_in(@run)
-  var is_playing = false
-  pub var was_moved_by_hand = false
+  pub var motion = Motion.at_rest
 
-  pub live phase: Phase = if @is_playing {
+  pub live phase: Phase = if @motion == :playing {
     :playing
   } else if @time == 0.0 {
     :planning
@@ -46,7 +49,7 @@ pub helper game(given: Challenge) {
   pub live is_won = @reached.shows_win(@run)
 
   task pass_time {
-    run while @is_playing
+    run while @motion == :playing
 
     var last_frame = await Window.next_frame()
     loop {
@@ -64,7 +67,7 @@ pub helper game(given: Challenge) {
     if @today != day_before { sound.play_day(@run, @today) }
     if @today < @run.days.size or was_over { return }
 
-    @is_playing = false
+    if @motion == :playing { @motion = :at_rest }
     reward_any_win()
   }
 
@@ -77,17 +80,11 @@ pub helper game(given: Challenge) {
 
   pub fn play_or_pause() {
     if @phase == :over { @reached = bookmark.at_start() }
-    @is_playing = not @is_playing
-    @was_moved_by_hand = false
-  }
-
-  fn stop_by_hand() {
-    @is_playing = false
-    @was_moved_by_hand = true
+    @motion = if @motion == :playing { :at_rest } else { :playing }
   }
 
   pub fn go_to(date: Int) {
-    stop_by_hand()
+    @motion = :placed
     move_to(F64(date))
   }
 
@@ -96,7 +93,7 @@ pub helper game(given: Challenge) {
   // A change leaves the player on their day, so on the month's last day it can win.
   pub fn write(changed: Pattern, place: Int) {
     if changed != @pattern {
-      stop_by_hand()
+      @motion = :placed
       @reached = @reached.after_change()
       @pattern = changed
       saved.keep_draft(given, changed)

@@ -1,91 +1,75 @@
 // Scrolling the page, to keep the juggler's day in sight.
 import browser
-import page
+import ../desk/dock { dock }
 import ../game { game }
 import ./holding
-import ./layout { Row, panorama }
+import ./layout { Row }
+import ./scrolling { scrolling }
+
+// What can take the day out of sight. `juggler` has their moment and their row, once they've set
+// off.
+data Scene { juggler: (F64, Row)? = none, dock_height: F64 = 0.0 }
+
+// The row that was last brought into sight, and where that left the page.
+data Shown { row: Row, scroll_y: F64 }
 
 // `row` is the one that the juggler is in.
-pub helper following(game: game, row: Row, window_size: (Int, Int)) {
-  // This is 0 where the controls aren't docked (see app.css).
-  pub var dock_height = 0.0
-
-  var is_due = false
-
-  // The row that was last brought into sight, and where that left the page.
-  var shown: (Row, F64)? = none
-
-  // Where the page was a moment ago. If it has moved since, the player is scrolling it.
-  var last_seen: F64? = none
+pub helper following(game: game, row: Row, dock: dock, window_size: (Int, Int)) {
+  live player_scroll = scrolling(game.phase == :playing, window_size)
+  var shown: Shown? = none
 
   live moment = if game.phase == :playing { game.time } else { F64(game.today) }
+  live has_set_off = game.phase != :planning or @shown is not none
 
-  task measure_dock {
-    run while row.layout != panorama
-
-    on_exit(() => @dock_height = 0.0)
-    await page.watch_rect(".dock", dock => @dock_height = dock?.height else 0.0)
+  live scene = Scene {
+    juggler: if @has_set_off { (@moment, row) } else { none },
+    dock_height: dock.height,
   }
 
-  // A change of window can move the page by itself.
-  task forget_place {
-    restart on window_size
+  // This is the rule for when the page scrolls, and nothing else uses these two vars.
+  var last_scene = Scene {}
+  var is_due = false
 
-    @last_seen = none
-  }
+  task follow {
+    restart on @scene, holding.is_held
 
-  task start_afresh {
-    run while game.phase == :playing
+    last = replace(edit @last_scene, @scene)
+    if @has_set_off and @scene.juggler != last.juggler {
+      match game.motion {
+        // Play is followed in any window, but gives way to a player who is scrolling.
+        :playing | :at_rest => @is_due = not @player_scroll.is_going_on()
 
-    @last_seen = none
-    give_way.stop()
-  }
+        // Without a dock, a scroll would take the controls away from the player who is using them.
+        :placed => if dock.is_docked { @is_due = true }
+      }
+    }
 
-  // The page is left alone for this long after each scroll.
-  action give_way() {
-    restart if running
-
-    await sleep(1s)
-  }
-
-  task notice_juggler_move {
-    run while game.phase != :planning or @shown is not none
-    restart on @moment, row
-
-    if not game.was_moved_by_hand {
-      if @last_seen is some(place) and place != window.scroll_y { give_way() }
-      @last_seen = window.scroll_y
-      @is_due = not give_way.running
-    } else if @dock_height > 0.0 {
-      // Without a dock, a scroll would take the slider away from the player.
+    // A longer verdict could cover the day, unless the player has already scrolled away from it.
+    if @scene.dock_height != last.dock_height and @shown?.scroll_y == window.scroll_y {
       @is_due = true
+    }
+
+    // A scroll that's due waits until the player lets go.
+    if @is_due and not holding.is_held {
+      await next_draw()
+      show_day()
+      @is_due = false
     }
   }
 
-  // A longer verdict could cover the day.
-  task notice_dock_change {
-    restart on @dock_height
-
-    if @shown is some((_, place)) and place == window.scroll_y { @is_due = true }
-  }
-
-  task show_day {
-    run while @is_due and not holding.is_held
-
-    await next_draw()
+  fn show_day() {
     before = window.scroll_y
     bring_in("calendar-{row.first}")
 
     // The sky comes too, but it's what is lost if there isn't room for both.
-    is_new_row = row.layout != panorama and @shown?.0 != row
+    is_new_row = row.layout.wraps() and @shown?.row != row
     if is_new_row or window.scroll_y != before {
       bring_in("row-{row.first}")
       bring_in("calendar-{row.first}")
     }
 
-    @shown = (row, window.scroll_y)
-    @last_seen = window.scroll_y
-    @is_due = false
+    @shown = Shown { row, scroll_y: window.scroll_y }
+    @player_scroll.note_place()
   }
 }
 

@@ -21,6 +21,8 @@ pub fn layout_for(width: Int, height: Int) -> Layout {
   Layout { columns: if width >= 640 { 17 } else { 11 }, sky: 150.0, thing_size: 25.0 }
 }
 
+pub fn Layout.wraps(self) -> Bool { self != panorama }
+
 // The part of the strip that one picture shows.
 pub data Row { key first: Int, layout: Layout }
 
@@ -83,7 +85,7 @@ pub fn Row.caption_room(self, date: Date, tagged: [Date]) -> Room {
 // The date at some fraction of the row's width and height. A drag may go on into another row.
 pub fn Row.date_at(self, across: F64, down: F64) -> Int {
   column = (across * F64(@layout.columns)).floor().to_int_clamped(0, @layout.columns - 1)
-  rows_down = if @layout == panorama { 0 } else { down.floor().to_int_clamped(-3, 3) }
+  rows_down = if @layout.wraps() { down.floor().to_int_clamped(-3, 3) } else { 0 }
   @first + rows_down * @layout.columns + column
 }
 

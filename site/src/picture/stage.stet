@@ -1,4 +1,5 @@
 // The picture of a month: the sky, and the calendar under it.
+import ../desk/dock { dock }
 import ../game { game }
 import ../rules/replay { hand_on, status }
 import ./aiming { AimedArc, aiming }
@@ -7,7 +8,7 @@ import ./flights { Flights, Trails }
 import ./following { following }
 import ./holding
 import ./juggler { Juggler, Pedestal }
-import ./layout { Row, layout_for, panorama }
+import ./layout { Row, layout_for }
 import ./pages { DayPage, Tag }
 import ./scenery { Firework, Scenery }
 
@@ -25,7 +26,9 @@ pub view Stage(game: game) {
   live month = game.puzzle.month
   live aim = aiming(game)
   live rows = @current_layout.rows(@month.last_date)
-  live follow = following(game, @rows[game.today / @current_layout.columns], @window_size)
+  live controls = dock(@current_layout)
+  live _follow =
+    following(game, @rows[game.today / @current_layout.columns], @controls, @window_size)
 
   // The days move when the calendar rewraps, and a row that has gone never hears the drag end.
   task cancel_drag {
@@ -39,7 +42,7 @@ pub view Stage(game: game) {
     class="stage"
     role="img"
     aria-label="The calendar for {@month.title}"
-    style.--dock-height="{@follow.dock_height}px"
+    style.--dock-height="{@controls.height}px"
   >
     for row in @rows { <StageRow game={game} aim={@aim} row={row}/> }
   </div>
