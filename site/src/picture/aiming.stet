@@ -2,7 +2,8 @@
 import ../game { game }
 import ../rules/pattern { Height, highest_throw }
 import ./curves { Point, curve }
-import ./layout { Row, ground, page_height, x_of }
+import ./holding
+import ./layout { Layout, Row, ground, page_height, x_of }
 
 // A click may slip by this many pixels without becoming a drag.
 const slack = 8.0
@@ -14,14 +15,28 @@ data Drag { pointer: Int, start: Point, from: Int, to: Int }
 fn Drag.height(self) -> Height? { Height.of(min(@to - @from, highest_throw)) }
 
 // The list only changes when the drag is let go.
-pub helper aiming(game: game) {
+pub helper aiming(game: game, layout: Layout) {
   pub var drag: Drag? = none
 
-  task cancel_on_escape {
-    run while @drag is not none
+  // Nothing is written, and the page no longer holds still. That goes for a press that isn't a
+  // drag too.
+  fn call_off() {
+    @drag = none
+    holding.let_go()
+  }
+
+  task call_off_on_escape {
+    run while @drag is not none or holding.is_held
 
     await Window.wait_for_key("Escape")
-    @drag = none
+    call_off()
+  }
+
+  // The days move when the calendar rewraps, and a row that has gone never hears the drag end.
+  task call_off_on_rewrap {
+    restart on layout
+
+    call_off()
   }
 
   pub fn press(row: Row, event: PointerEvent) {
@@ -47,7 +62,9 @@ pub helper aiming(game: game) {
     }
   }
 
-  pub fn cancel() { @drag = none }
+  // The browser has taken the pointer, as when a finger scrolls. The finger is still down, so the
+  // page is still held.
+  pub fn lose_pointer() { @drag = none }
 }
 
 fn date_under(row: Row, event: PointerEvent) -> Int {

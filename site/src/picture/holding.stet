@@ -8,14 +8,14 @@ var touched = List<browser.Element>()
 
 pub live is_held = not @pointers.is_empty() or not @touched.is_empty()
 
-// Forgets every press, as when a drag is called off.
+// Forgets every press, though the mouse or the fingers are still down.
 pub fn let_go() {
   @pointers.clear()
   @touched.clear()
 }
 
 // The page has to follow the slider while that's held.
-fn is_slider(target: EventTarget?) -> Bool { target?.as<HTMLInputElement>() is not none }
+fn is_slider(target: EventTarget?) -> Bool { target?.as<HTMLInputElement>()?.type == "range" }
 
 fn lift(pointer: Int) {
   if @pointers.has(pointer) { _ = @pointers.swap_remove(pointer) }
@@ -50,13 +50,6 @@ task watch_fingers {
 
 fn lift_finger(event: TouchEvent) {
   if event.touches.all(touch => is_slider(touch.target)) { @touched.clear() }
-}
-
-task let_go_on_escape {
-  run while @is_held
-
-  await Window.wait_for_key("Escape")
-  let_go()
 }
 
 // Like Window.focus, but it doesn't scroll a page that's being held.

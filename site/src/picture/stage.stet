@@ -6,7 +6,6 @@ import ./aiming { AimedArc, aiming }
 import ./arcs { Disc, PlannedArcs }
 import ./flights { Flights, Trails }
 import ./following { following }
-import ./holding
 import ./juggler { Juggler, Pedestal }
 import ./layout { Row, layout_for }
 import ./pages { DayPage, Tag }
@@ -24,19 +23,11 @@ task watch_window {
 
 pub view Stage(game: game) {
   live month = game.puzzle.month
-  live aim = aiming(game)
+  live aim = aiming(game, @current_layout)
   live rows = @current_layout.rows(@month.last_date)
   live controls = dock(@current_layout)
   live _follow =
     following(game, @rows[game.today / @current_layout.columns], @controls, @window_size)
-
-  // The days move when the calendar rewraps, and a row that has gone never hears the drag end.
-  task cancel_drag {
-    restart on @current_layout
-
-    @aim.cancel()
-    holding.let_go()
-  }
 
   <div
     class="stage"
@@ -57,7 +48,7 @@ view StageRow(game: game, aim: aiming, row: Row) {
       on.pointerdown={aim.press(row, event)}
       on.pointermove={aim.move(row, event)}
       on.pointerup={aim.release(event)}
-      on.pointercancel={aim.cancel()}
+      on.pointercancel={aim.lose_pointer()}
     >
       <Scenery month={@month} row={row}/>
       <PlannedArcs game={game} row={row}/>
