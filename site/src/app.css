@@ -1,6 +1,4 @@
-.app, .dead-end { min-height: 100dvh; background: var(--paper); }
-.dead-end { padding-top: 12dvh; }
-.reason { font-size: 1.05rem; }
+.app { min-height: 100dvh; background: var(--paper); }
 
 /* The month's name has a band of sky to itself, above the highest throws. */
 .billing { padding: 0.25rem 1rem; background: var(--sky-top); color: var(--starlight); text-align: center; }

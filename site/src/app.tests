@@ -1,5 +1,5 @@
 import test_tabs { css, open_tab }
-import ./helpers { Silence, open_puzzle, refusal }
+import ./helpers { Silence, open_puzzle }
 import ./samples { january }
 
 with test_tabs, Speaker = Silence {}
@@ -13,33 +13,6 @@ test "January has its 31 days, and a tag under each appointment" {
   expect tab.attribute(css(".tag[data-date='10'] .drawing"), "data-thing") == "melon"
   expect tab.attribute(css(".tag[data-date='5']"), "transform") == "translate(220 140)"
   expect tab.attribute(css(".page[data-date='5']"), "transform") == "translate(220 78)"
-}
-
-test "a wrong address leads back to the calendar" {
-  tab = open_tab("/nowhere")
-  tab.click("Back to the calendar")
-  expect tab.texts(css("h2")) == ["January"]
-  tab.visit("/?month=smarch")
-  expect refusal(tab) == "The month in this address can't be read."
-  tab.click("Back to the calendar")
-  expect tab.texts(css("h2")) == ["January"]
-}
-
-test "a made month wins over the maker, that over a ticket, and a ticket over a month" {
-  (maker, march) = (
-    "month=may&dip=gentle&ticket=0&maker",
-    "first=1-ball&first=2-melon&diary=5-ball-lunch&made=march",
-  )
-  for (query, heading) in [
-    ("month=may&dip=tricky&ticket=2027", "A lucky January"),
-    (maker, "Make a month"),
-    ("{maker}&{march}", "A homemade March"),
-    ("{march}#top", "A homemade March"),
-  ] {
-    tab = open_tab("/?{query}", browser: query)
-    expect tab.texts(css("h2")) == [heading]
-    expect tab.title() == "{heading} · Thrown Into Next Week"
-  }
 }
 
 test "the help opens and closes, and digits that are typed over it leave the list alone" {

@@ -2,11 +2,12 @@
 import icons { Icon }
 import router
 import widgets/menus
+import ./links
 import ./rules/lucky_dip { Difficulty, ticket_count }
 
 // The ticket goes in the address, so that the month outlasts a reload and can be sent to a friend.
 pub fn draw_ticket(difficulty: Difficulty) {
-  router.push("/?dip={difficulty.name}&ticket={Random.below(ticket_count)}")
+  router.push(links.to_ticket(difficulty, Random.below(ticket_count)))
 }
 
 pub view DipMenu(...button) {

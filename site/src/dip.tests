@@ -1,5 +1,5 @@
 import test_tabs { css, open_tab }
-import ./helpers { Silence, heights, press_all, refusal, try_list, verdict, write }
+import ./helpers { Silence, heights, press_all, try_list, verdict, write }
 import ./speaker { Speaker }
 
 with test_tabs, Speaker = Silence {}
@@ -46,18 +46,6 @@ test "each ticket keeps its own list" {
 
   tab.visit("/?dip=tricky&ticket=2027")
   expect heights(tab) == [5, 3]
-}
-
-test "a ticket that doesn't exist says so, and leads back to the calendar" {
-  for query in [
-    "dip=tricky", "dip=tricky&ticket=-1", "dip=tricky&ticket=100000", "dip=x&ticket=1",
-    "dip=gentle&ticket=100000", "dip=gentle&ticket=", "ticket=1", "month=may&dip=gentle&ticket=x",
-  ] {
-    tab = open_tab("/?{query}")
-    expect refusal(tab).starts_with("There's no such ticket in the lucky dip.")
-    tab.click("Back to the calendar")
-    expect tab.texts(css("h2")) == ["January"]
-  }
 }
 
 test "the first and last tickets still open" {

@@ -103,12 +103,6 @@ pub fn is_day_in_sight(tab: BrowserTab, height: Int) -> Bool {
 
 pub fn verdict(tab: BrowserTab) -> List<Text> { tab.texts(css(".report > *")) }
 
-// Why the page has no game to offer.
-pub fn refusal(tab: BrowserTab) -> Text {
-  expect tab.count(css(".stage, #play")) == 0 and tab.is_visible("Back to the calendar")
-  tab.texts(css(".reason")).join("")
-}
-
 // Writes a list, and goes straight to the end of its run. It's written at the month's start, where
 // the lists on the way to it can't win.
 pub fn try_list(tab: BrowserTab, wanted: [Int]) {

@@ -2,24 +2,24 @@
 import icons { Icon }
 import ./dip { DipMenu }
 import ./help { Help }
+import ./links { Destination }
 import ./rules/calendar { Month }
 import ./saved
 import ./sound
 
-// `current` is the id of the challenge that's open, or none in the maker.
-pub view Masthead(current: Text?) {
+pub view Masthead(here: Destination) {
   var shows_help = false
 
   <header class="masthead">
     <h1>"Thrown Into Next Week"</h1>
     <nav aria-label="Months">
       for month in Month.all {
-        <MonthLink month={month} is_current={current == month.name}/>
+        <MonthLink month={month} is_current={here is :puzzle(open) and open.id == month.name}/>
       }
     </nav>
     <div class="tools">
       <DipMenu class="plain"/>
-      <a class="plain" href="/?maker" aria-current={if current is none { "page" }}>
+      <a class="plain" href={links.to_maker()} aria-current={if here is :maker { "page" }}>
         <Icon name={icons.calendar_plus}/>
         <span class="words">"Make a month"</span>
       </a>
@@ -45,7 +45,7 @@ view MonthLink(month: Month, is_current: Bool) {
   live medal = saved.medal_of(month)
 
   <a
-    href="/?month={month.name}"
+    href={links.to_month(month)}
     aria-label="{month.title}, {@medal.meaning}"
     aria-current={if is_current { "page" }}
     data-medal={@medal.name}

@@ -2,6 +2,7 @@
 import icons { Icon }
 import ../dip { draw_ticket }
 import ../game { game }
+import ../links
 import ../maker/change { ChangeButton }
 import ../saved
 import ../wording { Report }
@@ -39,7 +40,7 @@ view Onward(game: game) {
   } else if game.origin == :made {
     <ChangeButton class="onward" puzzle={game.puzzle}/>
   } else if saved.unwon_month(game.puzzle.month) is some(month) {
-    <a class="button onward" href="/?month={month.name}">
+    <a class="button onward" href={links.to_month(month)}>
       "On to {month.title}"
       <Icon name={icons.arrow_right}/>
     </a>

@@ -1,5 +1,6 @@
 // The page on which a player makes a month.
 import icons { Icon }
+import ../links
 import ../rules/calendar { Month }
 import ../rules/judge { judge }
 import ../rules/limits
@@ -7,7 +8,7 @@ import ../rules/puzzle { Puzzle }
 import ../wording { Report }
 import ./entries { Appointments, Landings }
 import ./reasons
-import ./sending { CopyButton, link_to }
+import ./sending { CopyButton }
 
 pub view Maker(puzzle: Puzzle, on.change: Puzzle) {
   <div class="maker">
@@ -47,7 +48,7 @@ view Ruling(puzzle: Puzzle) {
     </div>
     if @can_be_played {
       <div class="offers">
-        <a class="button primary" href={link_to(puzzle)}>
+        <a class="button primary" href={links.to_made_month(puzzle)}>
           <Icon name={icons.play}/>"Play this month"
         </a>
         <CopyButton puzzle={puzzle}/>

@@ -1,8 +1,6 @@
 // The sentences that say whether a made month can be played, and why not.
-import ../rules/address { Refusal }
 import ../rules/judge { Judgment }
 import ../rules/limits { Fault, fewest_things, longest_occasion, most_appointments, most_things }
-import ../rules/pattern { highest_throw }
 import ../rules/puzzle { Puzzle }
 import ../wording { Report, day_name, listed, numbers, ordinal }
 
@@ -52,22 +50,5 @@ fn explain(fault: Fault) -> Text {
     :missing_thing(thing) => "The {thing.noun} isn't one of this month's things."
     :blank_occasion(date) => "The appointment on the {ordinal(date)} needs an occasion."
     :long_occasion(date, length) => "The occasion on the {ordinal(date)} has {length} characters, and {longest_occasion} is the most."
-  }
-}
-
-pub const unreadable = "The month in this address can't be read."
-
-pub fn refused(refusal: Refusal) -> Text {
-  breaks_a_limit = "The month in this address breaks a limit."
-  match refusal {
-    :unreadable => unreadable
-    :stray_landing(thing, date) => "{breaks_a_limit} The {thing.noun} first comes down on the {ordinal(date)}, but that has to be"
-      + " from the 1st to the {ordinal(highest_throw)}."
-    :stray_appointment(date) => "{breaks_a_limit} No month has a {ordinal(date)}."
-    :outside_limits(faults) => "{breaks_a_limit} {at_fault(faults)}"
-    :not_juggled(puzzle, judgment) => {
-      report = judged(puzzle, judgment)
-      "{report.headline} {report.detail}"
-    }
   }
 }

@@ -1,18 +1,14 @@
-// A made month's address, to follow or to send.
+// Copying a made month's address, to send to a friend.
 import browser
 import icons { Icon }
 import widgets/toasts
-import ../rules/address
+import ../links
 import ../rules/puzzle { Puzzle }
-
-pub fn link_to(puzzle: Puzzle) -> Href {
-  Href.on_this_site("/?{address.write(puzzle)}") else panic("a query has no odd characters")
-}
 
 action copy_address(puzzle: Puzzle) {
   skip if running
 
-  if await Clipboard.write("{window.origin}{link_to(puzzle)}") {
+  if await Clipboard.write("{window.origin}{links.to_made_month(puzzle)}") {
     toasts.show("The address is copied.", kind: :success)
   } else {
     toasts.show(
