@@ -24,7 +24,7 @@ fn explain(mistake: Mistake) -> Text {
       "There's no such ticket in the lucky dip. A ticket is gentle, tricky or fiendish, and has a"
         + " number from 0 to {ticket_count - 1}."
     :no_such_month | :refused(:unreadable) => "The month in this address can't be read."
-    :refused(:stray_landing(thing, date)) =>
+    :refused(:stray_arrival(thing, date)) =>
       "{breaks_a_limit} The {thing.noun} first comes down on the {ordinal(date)}, but that has to"
         + " be from the 1st to the {ordinal(highest_throw)}."
     :refused(:stray_appointment(date)) => "{breaks_a_limit} No month has a {ordinal(date)}."

@@ -35,7 +35,7 @@ fn arrivals_in_order(puzzle: Puzzle) -> List<Arrival> {
   claim is_permutation(result, puzzle.arrivals)
   claim every i in 1..result.size { result[i - 1].date <= result[i].date }
 
-  // Whatever the list, the player is never told of a landing that the run doesn't begin with.
+  // Whatever the list, the player is never told of an arrival that the run doesn't begin with.
   claim every pattern: Pattern {
     every arrival in result {
       any flight in play(puzzle, pattern).days[0].sky {
@@ -49,11 +49,11 @@ fn arrivals_in_order(puzzle: Puzzle) -> List<Arrival> {
 
 // When each thing first comes down.
 pub fn arrivals(puzzle: Puzzle) -> Text {
-  landings = arrivals_in_order(puzzle).map(arrival => {
+  phrases = arrivals_in_order(puzzle).map(arrival => {
     "the {arrival.thing.noun} on {day_name(puzzle.month, arrival.date)}"
   })
 
-  "From last month: {listed(landings)}."
+  "From last month: {listed(phrases)}."
 }
 
 // Things only stay up, and hands only stay full, if the throws average the number of things.

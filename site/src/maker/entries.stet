@@ -1,4 +1,4 @@
-// The fields for a month's first landings and its appointments.
+// The fields for a month's arrivals and its appointments.
 import icons { Icon }
 import ../desk/button { Button }
 import ../picture/things { ThingIcon }
@@ -10,7 +10,7 @@ import ../rules/puzzle { Appointment, Arrival, Puzzle, Thing }
 import ../wording { ordinal }
 import ./reasons
 
-pub view Landings(puzzle: Puzzle, on.change: List<Arrival>) {
+pub view Arrivals(puzzle: Puzzle, on.change: List<Arrival>) {
   fn put(place: Int, arrival: Arrival) {
     var arrivals = puzzle.arrivals
     arrivals[place] = arrival
@@ -28,8 +28,8 @@ pub view Landings(puzzle: Puzzle, on.change: List<Arrival>) {
     Window.focus("add-thing")
   }
 
-  <section class="landings" aria-labelledby="landings-title">
-    <h3 id="landings-title">
+  <section class="arrival-fields" aria-labelledby="arrivals-title">
+    <h3 id="arrivals-title">
       "The things "
       <small>"{fewest_things} to {most_things}, and when each first comes down"</small>
     </h3>
@@ -50,7 +50,7 @@ pub view Landings(puzzle: Puzzle, on.change: List<Arrival>) {
           </select>
           <select
             aria-label="First landing of thing {place + 1}"
-            aria-invalid={faults.any(fault => fault is :shared_landing(_))}
+            aria-invalid={faults.any(fault => fault is :shared_arrival(_))}
             aria-describedby="thing-fault-{place}"
             value={arrival.date}
             on.change={put(place, Arrival { ..arrival, date: value })}
@@ -88,8 +88,8 @@ pub view Appointments(puzzle: Puzzle, on.change: List<Appointment>) {
     Window.focus("add-appointment")
   }
 
-  <section class="bookings" aria-labelledby="bookings-title">
-    <h3 id="bookings-title">
+  <section class="appointment-fields" aria-labelledby="appointments-title">
+    <h3 id="appointments-title">
       "The diary " <small>"1 to {most_appointments} appointments, in any order"</small>
     </h3>
     <ul>

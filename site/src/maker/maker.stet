@@ -6,7 +6,7 @@ import ../rules/judge { judge }
 import ../rules/limits
 import ../rules/puzzle { Puzzle }
 import ../wording { Report }
-import ./entries { Appointments, Landings }
+import ./entries { Appointments, Arrivals }
 import ./reasons
 import ./sending { CopyButton }
 
@@ -19,7 +19,7 @@ pub view Maker(puzzle: Puzzle, on.change: Puzzle) {
           for month in Month.all { <option value={month.name}>"{month.title} 2027"</option> }
         </select>
       </label>
-      <Landings puzzle={puzzle} on.change={on.change(Puzzle { ..puzzle, arrivals: value })}/>
+      <Arrivals puzzle={puzzle} on.change={on.change(Puzzle { ..puzzle, arrivals: value })}/>
     </div>
     <Appointments puzzle={puzzle} on.change={on.change(Puzzle { ..puzzle, appointments: value })}/>
     <Ruling puzzle={puzzle}/>

@@ -12,11 +12,11 @@ fn open_maker() -> BrowserTab {
 
 // Everything that's in the fields, a line for each entry.
 fn entries(tab: BrowserTab) -> List<Text> {
-  things = List.filled_by(tab.count(css(".landings li")), i => {
+  things = List.filled_by(tab.count(css(".arrival-fields li")), i => {
     "{tab.value("First landing of thing {i + 1}")} {tab.value("Thing {i + 1}")}"
   })
 
-  diary = List.filled_by(tab.count(css(".bookings li")), i => {
+  diary = List.filled_by(tab.count(css(".appointment-fields li")), i => {
     ["Date of", "Thing for", "Occasion for"]
       .map(field => tab.value("{field} appointment {i + 1}"))
       .join(" ")
@@ -36,13 +36,13 @@ const january: List<Text> = [
 ]
 
 fn set_thing(tab: BrowserTab, number: Int, noun: Str, date: Int) {
-  if number > tab.count(css(".landings li")) { tab.click("Add a thing") }
+  if number > tab.count(css(".arrival-fields li")) { tab.click("Add a thing") }
   tab.type("Thing {number}", noun)
   tab.type("First landing of thing {number}", "{date}")
 }
 
 fn set_appointment(tab: BrowserTab, number: Int, noun: Str, date: Int, occasion: Str = "tea") {
-  if number > tab.count(css(".bookings li")) { tab.click("Add an appointment") }
+  if number > tab.count(css(".appointment-fields li")) { tab.click("Add an appointment") }
   tab.type("Date of appointment {number}", "{date}")
   tab.type("Thing for appointment {number}", noun)
   tab.type("Occasion for appointment {number}", occasion)
@@ -108,7 +108,7 @@ test "it offers every thing that would do, whatever the order of their arrivals"
       + " You could have the melon, the cat or the piano that day instead."
 }
 
-test "a late piano is juggled, then blamed, and then the first landings are" {
+test "a late piano is juggled, then blamed, and then the arrivals are" {
   tab = open_maker()
   tab.type("The month", "February 2027")
   for entry in ["thing 3", "appointment 3", "appointment 2"] { tab.click("Take out {entry}") }
@@ -171,7 +171,8 @@ test "the fullest month takes no more entries, and loses none when it's made to 
   expect good_news(tab) == news
   tab.click("Take out thing 3")
   expect marks(tab) == ["The cat isn't one of this month's things."]
-  expect tab.count(css(".bookings .marked:nth-child(6)")) == 1 and entries(tab)[6..] == as_made[7..]
+  expect tab.count(css(".appointment-fields .marked:nth-child(6)")) == 1
+    and entries(tab)[6..] == as_made[7..]
 }
 
 test "each entry that breaks a limit is marked with its reason, and is left as it was entered" {

@@ -13,7 +13,7 @@ pub fn judged(puzzle: Puzzle, judgment: Judgment) -> Report {
       detail = "It can be done with as few as {numbers(length)}, and {winners}."
       return Report { headline: "This month can be juggled.", detail }
     }
-    :blames_landings =>
+    :blames_arrivals =>
       "The first landings are to blame: no list catches one thing a day, whatever the diary."
     :blames_appointment(blamed, instead) => {
       has_earlier = puzzle.appointments.any(each => each.date < blamed.date)
@@ -44,7 +44,7 @@ fn explain(fault: Fault) -> Text {
     :appointment_count(count) =>
       "A month needs 1 to {most_appointments} appointments, and this one has {count}."
     :repeated_thing(thing) => "The {thing.noun} is listed more than once."
-    :shared_landing(date) => "More than one thing first comes down on the {ordinal(date)}."
+    :shared_arrival(date) => "More than one thing first comes down on the {ordinal(date)}."
     :not_in_month(month, date) => "{month.title} has no {ordinal(date)}."
     :shared_date(date) => "There's more than one appointment on the {ordinal(date)}."
     :missing_thing(thing) => "The {thing.noun} isn't one of this month's things."

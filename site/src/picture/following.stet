@@ -69,7 +69,7 @@ pub helper following(game: game, row: Row, dock: dock, window_size: (Int, Int)) 
     }
 
     @shown = Shown { row, scroll_y: window.scroll_y }
-    @player_scroll.note_place()
+    @player_scroll.note_position()
   }
 }
 

@@ -9,7 +9,7 @@ import ./run { play }
 
 pub type Refusal =
   | unreadable
-  | stray_landing(Thing, date: Int)
+  | stray_arrival(Thing, date: Int)
   | stray_appointment(date: Int)
   | outside_limits(List<Fault>)
   | not_juggled(Puzzle, Judgment)
@@ -118,7 +118,7 @@ fn read_arrival(text: Str) -> Arrival fails Refusal {
   (digits, some(name)) = text.cut('-') else fail :unreadable
   number = digits.to_int() else fail :unreadable
   thing = Thing.from_name(name) else fail :unreadable
-  Arrival { thing, date: ArrivalDate.of(number) else fail :stray_landing(thing, number) }
+  Arrival { thing, date: ArrivalDate.of(number) else fail :stray_arrival(thing, number) }
 }
 
 fn read_appointment(text: Str) -> Appointment fails Refusal {

@@ -45,7 +45,7 @@ test "nonsense in any part can't be read" {
 }
 
 test "a month that breaks a limit or can't be juggled is refused with the reason" {
-  expect open("{three_things}&first=15-cat&diary=4-ball-tea&made=may") fails :stray_landing(
+  expect open("{three_things}&first=15-cat&diary=4-ball-tea&made=may") fails :stray_arrival(
     :cat,
     15,
   )
@@ -55,7 +55,7 @@ test "a month that breaks a limit or can't be juggled is refused with the reason
     :not_in_month(:june, 31),
   ])
   late_piano = "first=1-cat&first=9-piano&diary=1-cat-tea&made=may"
-  expect open(late_piano) fails :not_juggled(_, :blames_landings)
+  expect open(late_piano) fails :not_juggled(_, :blames_arrivals)
   early_ball = "{three_things}&diary=2-ball-tea&made=may"
   expect open(early_ball) fails :not_juggled(_, :blames_appointment(_, _))
 }

@@ -9,7 +9,7 @@ part proofs/judge
 // It holds no list, so the maker can't give one away.
 pub type Judgment =
   | juggled(length: Int, list_count: Int)
-  | blames_landings
+  | blames_arrivals
   | blames_appointment(appointment: Appointment, instead: List<Thing>)
 
 pub fn judge(puzzle: Puzzle) -> Judgment {
@@ -27,8 +27,8 @@ pub fn judge(puzzle: Puzzle) -> Judgment {
       }
   }
 
-  // The first landings are blamed just when no list catches one thing a day.
-  claim (result == :blames_landings)
+  // The arrivals are blamed just when no list catches one thing a day.
+  claim (result == :blames_arrivals)
     == every pattern: Pattern { not play(puzzle, pattern).is_steady() }
 
   // The appointments before the one that's blamed can all be kept, but not along with its day's.
@@ -52,7 +52,7 @@ pub fn judge(puzzle: Puzzle) -> Judgment {
   shortest = shortest_winners(puzzle, runs)
   if shortest.first() is some(pattern) { return :juggled(pattern.heights.size, shortest.size) }
 
-  blamed = furthest_miss(puzzle, runs) else return :blames_landings
+  blamed = furthest_miss(puzzle, runs) else return :blames_arrivals
   :blames_appointment(blamed, possible_things(puzzle, runs, blamed.date))
 }
 

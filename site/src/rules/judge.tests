@@ -34,8 +34,8 @@ test "a late piano needs the longest list, and a later one can't be juggled at a
   expect judge(made(:february, [(1, :cat), (8, :piano)], [(28, :piano)])) is :juggled(7, 1)
   expect judge(made(:february, [(1, :cat), (8, :piano)], [(15, :piano)]))
     == :blames_appointment(at(15, :piano), [:cat])
-  expect judge(made(:february, [(1, :cat), (9, :piano)], [(15, :piano)])) == :blames_landings
-  expect judge(made(:february, [(2, :cat), (3, :piano)], [(2, :cat)])) == :blames_landings
+  expect judge(made(:february, [(1, :cat), (9, :piano)], [(15, :piano)])) == :blames_arrivals
+  expect judge(made(:february, [(2, :cat), (3, :piano)], [(2, :cat)])) == :blames_arrivals
 }
 
 test "the fullest month is judged" {
@@ -88,7 +88,7 @@ fn model_runs(puzzle: Puzzle, start: [Int]) -> List<ModelRun> {
 
 fn model_judgment(puzzle: Puzzle) -> Judgment {
   var runs = model_runs(puzzle, [])
-  if runs.is_empty() { return :blames_landings }
+  if runs.is_empty() { return :blames_arrivals }
 
   for appointment in puzzle.appointments.sorted_by(each => each.date) {
     in_hand = Thing.all.filter(thing => runs.any(run => run.hands[appointment.date - 1] == thing))

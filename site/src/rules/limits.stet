@@ -12,7 +12,7 @@ pub type Fault =
   | thing_count(Int)
   | appointment_count(Int)
   | repeated_thing(Thing)
-  | shared_landing(Date)
+  | shared_arrival(Date)
   | not_in_month(Month, Date)
   | shared_date(Date)
   | missing_thing(Thing)
@@ -54,7 +54,7 @@ pub fn arrival_faults(puzzle: Puzzle, arrival: Arrival) -> List<Fault> {
   }
 
   if puzzle.arrivals.count(each => each.date == arrival.date) > 1 {
-    found.push(:shared_landing(arrival.date))
+    found.push(:shared_arrival(arrival.date))
   }
 
   found

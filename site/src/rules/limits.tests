@@ -44,8 +44,8 @@ test "both of two entries that clash are at fault, and no other is" {
   expect puzzle.arrivals.map(arrival => arrival_faults(puzzle, arrival)) == [
     [:repeated_thing(:ball)],
     [],
-    [:shared_landing(3)],
-    [:repeated_thing(:ball), :shared_landing(3)],
+    [:shared_arrival(3)],
+    [:repeated_thing(:ball), :shared_arrival(3)],
   ]
   expect puzzle.appointments.map(appointment => appointment_faults(puzzle, appointment))
     == [[], [:shared_date(10)], [], [:shared_date(10), :missing_thing(:cat)]]

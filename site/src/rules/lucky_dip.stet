@@ -15,7 +15,7 @@ pub table Difficulty | title: Str | thing_count: Int | length: Int {
 pub const ticket_count = 100_000
 pub type Ticket = Int where 0 <= it < ticket_count
 
-const most_appointments = 5
+const most_appointments_drawn = 5
 
 // This leaves room between two tags for their captions.
 const least_gap = 3
@@ -88,7 +88,7 @@ fn possible_appointments(run: Run, edit rng: Rng) -> List<Appointment> {
 }
 
 fn has_room(puzzle: Puzzle, new: Appointment) -> Bool {
-  puzzle.appointments.size < most_appointments and puzzle.appointments.all(other => {
+  puzzle.appointments.size < most_appointments_drawn and puzzle.appointments.all(other => {
     (other.date - new.date).abs() >= least_gap and other.occasion != new.occasion
   })
 }

@@ -21,7 +21,8 @@ Thing is Json
 // whole pass through the longest list has to fit after each arrival, even in February.
 pub type ArrivalDate = Int where 1 <= it <= highest_throw
 
-// Each thing is still up from last month, and first comes down on this date.
+// Each thing is still up from last month, and first comes down on this date. The player is told
+// of it as a "first landing", but in the code a landing is the end of any flight.
 pub data Arrival { thing: Thing, date: ArrivalDate }
 Arrival is Json
 
