@@ -6,7 +6,7 @@ import ../rules/judge { judge }
 import ../rules/limits
 import ../rules/puzzle { Puzzle }
 import ../wording { Report }
-import ./entries { Appointments, Arrivals }
+import ./fields { Appointments, Arrivals }
 import ./reasons
 import ./sending { CopyButton }
 
