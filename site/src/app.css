@@ -19,31 +19,30 @@
 .dock { display: contents; }
 .playback { display: flex; flex-direction: column; gap: 0.4rem; }
 
-@media (width >= 1240px) {
+@variant not-laptop-px {
   .billing { display: flex; flex-wrap: wrap; justify-content: center; align-items: baseline; gap: 0 1.25rem; padding-top: 0; }
 }
 
-@media (width < 77.5em) {
+@variant laptop {
   .desk { grid-template-columns: minmax(0, 1fr) minmax(0, 0.9fr) minmax(0, 1.15fr); column-gap: 1.25rem; padding-inline: 1.25rem; }
 }
 
-@media (width < 1000px) {
+@variant tablet-px {
   .billing h2 { font-size: 1.7rem; }
   .billing p { font-size: 1rem; line-height: 1.25; }
 }
 
-@media (width < 62.5em) {
+@variant tablet {
   .desk { grid-template-columns: repeat(2, minmax(0, 1fr)); padding-inline: 16px; }
 }
 
-@media (width < 40em) {
+@variant phone {
   .desk { grid-template-columns: minmax(0, 1fr); }
 }
 
 /* The calendar is taller than the window here, so the controls stay along the bottom. The verdict
-   goes above them, so that it can grow without moving them from under the player's finger. A
-   larger font makes the dock taller, so it needs a taller window. */
-@media (width < 1000px) and (height >= 500px) and (height >= 30em) {
+   goes above them, so that it can grow without moving them from under the player's finger. */
+@variant docked {
   .app { display: flex; flex-direction: column; }
   .app main { display: flex; flex: 1; flex-direction: column; }
   .desk { display: contents; }
@@ -65,7 +64,7 @@
   }
 }
 
-@media (width < 40em) and (height >= 500px) and (height >= 30em) {
+@variant phone-docked {
   .dock { grid-template-columns: minmax(0, 1fr); }
   .playback { display: contents; }
 }

@@ -11,6 +11,9 @@ dt, dd { margin: 0; }
 /* The button has the focus, so a small window would otherwise open at the end of the help. */
 .done { position: sticky; bottom: -1.5rem; margin-bottom: -1.5rem; padding-block: 0.6rem 1.5rem; border-top: 1px solid var(--rule); background: var(--sheet); }
 
-@media (hover: none) and (width < 640px) {
-  dl { display: none; }
+/* A phone with no mouse probably has no keys either. */
+@variant phone-px {
+  @media (hover: none) {
+    dl { display: none; }
+  }
 }

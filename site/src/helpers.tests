@@ -92,12 +92,16 @@ pub fn today(tab: BrowserTab) -> Int {
   (marked.first() else "0").to_int() else panic("a page has no date")
 }
 
+// Only a dock has the verdict above the controls.
+pub fn is_docked(tab: BrowserTab) -> Bool {
+  tab.bounding_box(css(".verdict")).y < tab.bounding_box(css(".controls")).y
+}
+
 // Whether the juggler's page and any tag on it are wholly in a window of this height, and clear of
 // the controls.
 pub fn is_day_in_sight(tab: BrowserTab, height: Int) -> Bool {
   parts = tab.bounding_boxes(css(".page.today, .tag[data-date='{today(tab)}']"))
-  is_docked = tab.bounding_box(css(".verdict")).y < tab.bounding_box(css(".controls")).y
-  bottom = if is_docked { tab.bounding_box(css(".dock")).y } else { F64(height) }
+  bottom = if is_docked(tab) { tab.bounding_box(css(".dock")).y } else { F64(height) }
   parts.all(part => part.y >= 0.0 and part.y + part.height <= bottom)
 }
 

@@ -60,19 +60,19 @@ nav a[aria-current] { background: var(--starlight); color: var(--ink); font-weig
 .tools .plain:hover { background: rgb(255 255 255 / 0.14); }
 .tools .plain[aria-current] { background: var(--starlight); color: var(--ink); }
 
-@media (width < 1280px) {
+@variant masthead-icons {
   .tools :global(.words) { position: absolute; clip-path: inset(50%); width: 1px; overflow: hidden; }
 }
 
 /* The months take a row of their own, and so do the tools if they can't fit beside the name. */
-@media (width < 62.5em), (1280px <= width < 80em) {
+@variant masthead-two-rows {
   .masthead { display: flex; flex-wrap: wrap; padding-inline: 12px; }
   .tools { margin-inline-start: auto; }
   nav { order: 1; width: 100%; gap: 0; }
   nav a { flex: 1; padding-inline: 0; }
 }
 
-@media (width < 40em) {
+@variant phone {
   .masthead { column-gap: 0; }
   .tools { gap: 0; }
   nav { display: grid; grid-template-columns: repeat(6, 1fr); }
@@ -80,14 +80,14 @@ nav a[aria-current] { background: var(--starlight); color: var(--ink); font-weig
   .medal { top: 0; right: 0; }
 }
 
-@media (width < 22.5em) {
+@variant tiny-phone {
   .tools .plain { padding-inline: 0.45rem; }
 }
 
-@media (width < 640px) {
+@variant phone-px {
   h1 { font-size: 1.1rem; }
 }
 
-@media (width < 360px) {
+@variant tiny-phone-px {
   h1 { font-size: 1rem; }
 }

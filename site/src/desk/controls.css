@@ -6,15 +6,18 @@ button { height: 3rem; border-radius: 0.7rem; }
 input { grid-column: 1 / -1; width: 100%; margin: 0; }
 
 /* The slider shares the buttons' row, unless that would leave it under 100 pixels. */
-@media (width < 40em) {
+@variant phone {
   .controls { display: flex; flex-wrap: wrap; align-items: center; }
   button { height: 2.6rem; }
+
+  /* Beside the buttons, the slider takes nearly all the spare room, since 9999 dwarfs 1. Once it
+     has wrapped, the start button fills the row that it left. */
   .primary { flex: 1 0 11.5rem; }
   input { flex: 9999 0 100px; min-width: 0; }
 }
 
 /* The buttons give up some room, so that it usually can. */
-@media (width < 24.375em) {
+@variant small-phone {
   .controls { column-gap: 6px; }
   .primary { flex-basis: 8.2rem; padding-inline: 0; }
   .primary :global(svg) { display: none; }
@@ -22,14 +25,14 @@ input { grid-column: 1 / -1; width: 100%; margin: 0; }
 }
 
 /* With a large font, the dock needs all the height that it can save. */
-@media (width < 20em) {
+@variant large-font-phone {
   button { height: 44px; min-height: 0; }
 }
 
-@media (width < 640px) {
+@variant phone-px {
   .primary { font-size: 1.05rem; }
 }
 
-@media (width < 390px) {
+@variant small-phone-px {
   .primary { font-size: 1rem; }
 }

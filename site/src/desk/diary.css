@@ -21,16 +21,16 @@ li + li { border-top: 1px dashed var(--rule); }
 .offers { display: flex; flex-wrap: wrap; gap: 0.5rem; margin-top: 0.5rem; }
 .offers button { border: 1px solid var(--rule); color: var(--ink); }
 
-@media (width < 77.5em) {
+@variant laptop {
   .note { max-width: 5.2rem; }
 }
 
-@media (width < 62.5em) {
+@variant tablet {
   .appointments { grid-column: 1 / -1; padding: 0.5rem 12px 1rem; }
 }
 
 /* The appointment goes on a line under its date. */
-@media (width < 20em) {
+@variant large-font-phone {
   li { flex-wrap: wrap; row-gap: 0; padding-block: 0.25rem; }
   .what { flex-basis: 100%; }
   .note { max-width: none; text-align: start; }

@@ -8,7 +8,8 @@ pub helper dock(layout: Layout) {
   pub var height = 0.0
   pub live is_docked = @height > 0.0
 
-  // Measuring moves a page test to Chromium, so it's skipped where there can be no dock.
+  // Measuring moves a page test to Chromium, so it's skipped where the styles never have a dock.
+  // dock.tests checks that they agree with the layout about that.
   task measure {
     run while layout.wraps()
 

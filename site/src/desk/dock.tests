@@ -1,6 +1,6 @@
 // Where the controls and the verdict are in the window.
 import test_tabs { BoundingBox, BrowserTab, css, wait }
-import ../helpers { Silence, as_saved, open_puzzle, press_all, store, verdict, write }
+import ../helpers { Silence, as_saved, is_docked, open_puzzle, press_all, store, verdict, write }
 import ../rules/calendar { Month }
 import ../samples { december, full_december, pile_up }
 import ../speaker { Speaker }
@@ -155,4 +155,16 @@ test "the fullest made month keeps the controls still too, with its whole hint s
   watched = watch(tab, width, height, most_covered)
   tab.type("Day of the month", "31")
   watched.check("A perfect month!")
+}
+
+test "the styles and the calendar change at the same sizes, so one row never has a dock" {
+  set_time_limit(120s)
+  tab = open_puzzle(december(), 1280, 800)
+  for (width, height, rows, has_dock) in [
+    (1000, 500, 1, false), (999, 500, 2, true), (999, 499, 1, false), (640, 499, 1, false),
+    (640, 500, 2, true), (639, 500, 3, true), (639, 499, 3, false),
+  ] {
+    tab.resize(width, height)
+    expect tab.count(css(".strip")) == rows and is_docked(tab) == has_dock
+  }
 }

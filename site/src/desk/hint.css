@@ -12,27 +12,27 @@ b {
   text-align: center;
 }
 
-@media (width < 62.5em) {
+@variant tablet {
   .hint { flex-wrap: nowrap; }
   p { white-space: nowrap; }
   b { min-width: 1.1rem; }
 }
 
-@media (width < 40em) {
+@variant phone {
   .hint { flex-direction: row-reverse; }
 }
 
-@media (width < 30em) {
+@variant upright-phone {
   .hint { gap: 0.3rem; }
   p { word-spacing: -0.12rem; }
   b { min-width: 0.85rem; }
 }
 
-@media (width < 22.5em) {
+@variant tiny-phone {
   button { padding-inline: 0.4rem; }
   button :global(svg) { display: none; }
 }
 
-@media (width < 480px) {
+@variant upright-phone-px {
   p { font-size: 0.8rem; }
 }

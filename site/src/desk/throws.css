@@ -43,11 +43,11 @@ button { touch-action: manipulation; }
 .caret { flex: none; width: 3px; margin: 1.9rem -0.15rem; border-radius: 2px; outline: none; }
 .caret:focus { background: var(--red); }
 
-@media (40em <= width < 62.5em) {
+@variant tablet-only {
   .aids { flex-wrap: wrap; }
 }
 
-@media (width < 40em) {
+@variant phone {
   .throws { display: grid; grid-template-columns: 1fr auto; align-items: center; gap: 0.3rem 0.5rem; }
   .tiles { grid-column: 1 / -1; gap: 0.3rem; min-width: 0; }
   .tile button { height: 1.6rem; }
@@ -57,13 +57,13 @@ button { touch-action: manipulation; }
 }
 
 /* The average, the hint and both buttons share a row, since another would cover the calendar. */
-@media (width < 30em) {
+@variant upright-phone {
   .throws { column-gap: 0.3rem; }
   .best { width: 3.2rem; height: 2rem; padding: 0; line-height: 1.1; white-space: normal; }
 }
 
 /* With a large font, there's room beside the average for only one button. */
-@media (width < 20em) {
+@variant large-font-phone {
   .throws:has(:global(.hint b), .best) { grid-template-columns: minmax(0, 1fr); }
   .tiles { gap: 4px; }
   .tile button { height: 26px; }
@@ -71,16 +71,16 @@ button { touch-action: manipulation; }
   .aids { justify-content: end; }
 }
 
-@media (width < 1240px) {
+@variant laptop-px {
   .height { --size: 1.8rem; }
 }
 
-@media (width < 640px) {
+@variant phone-px {
   .height { --size: 1.5rem; }
   .balance { font-size: 0.78rem; }
 }
 
-@media (width < 480px) {
+@variant upright-phone-px {
   .best { font-size: 0.75rem; }
   .throws:has(:global(.hint b)) .balance { font-size: 0.7rem; line-height: 1.05; }
 }

@@ -10,18 +10,18 @@ p { margin: 0.15rem 0 0; font-size: 0.92rem; line-height: 1.35; }
 .onward:hover { background: #1a5e32; }
 .year-end { font-weight: 700; }
 
-@media (width < 40em) {
+@variant phone {
   /* Most verdicts fit this height, so the dock's edge seldom moves. */
   .verdict { grid-auto-flow: column; grid-template-columns: 1fr; align-items: start; min-height: 3.5rem; }
   .year-end { max-width: 8.5rem; }
 }
 
-@media (width < 20em) {
+@variant large-font-phone {
   .verdict { grid-auto-flow: row; }
   .year-end { max-width: none; }
 }
 
-@media (width < 640px) {
+@variant phone-px {
   strong, .won strong { font-size: 1rem; }
   p { margin: 0; font-size: 0.82rem; line-height: 1.25; }
 }

@@ -30,26 +30,26 @@ p { margin: 0.15rem 0 0; font-size: 0.92rem; line-height: 1.35; }
 .bad strong { color: var(--red); }
 .offers { display: flex; flex-wrap: wrap; gap: 0.5rem; }
 
-@media (width < 72.5em) {
+@variant maker-two-columns {
   .maker { grid-template-columns: minmax(0, 1fr) minmax(0, 1.5fr); column-gap: 1.25rem; padding: 0.75rem 0.75rem 0; }
   .ruling { position: static; grid-column: 1 / -1; margin-inline: -0.75rem; padding: 0.6rem 0.75rem; border-width: 1px 0 0; border-radius: 0; }
 }
 
 /* The verdict stays along the bottom, and a field that takes the focus scrolls clear of it. */
-@media (width < 72.5em) and (height >= 500px) and (height >= 30em) {
+@variant maker-docked {
   .maker { flex: 1; grid-template-rows: auto 1fr; }
   .ruling { position: sticky; inset: auto auto 0; align-self: end; box-shadow: 0 -0.4rem 1rem rgb(37 33 59 / 0.18); }
   .maker :global(section :is(select, input, button)), select { scroll-margin-bottom: var(--ruling-height, 10rem); }
 }
 
-@media (width < 40em) {
+@variant phone {
   .maker { grid-template: auto auto 1fr / minmax(0, 1fr); }
 }
 
-@media (width < 22.5em) {
+@variant tiny-phone {
   .offers :global(svg) { display: none; }
 }
 
-@media (width < 20em) {
+@variant large-font-phone {
   .maker { --ruling-height: 15rem; }
 }

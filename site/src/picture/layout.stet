@@ -14,11 +14,17 @@ pub data Layout { columns: Int, sky: F64, thing_size: F64 } where 1 <= columns <
 
 pub const panorama = Layout { columns: 33, sky: 250.0, thing_size: 34.0 }
 
+// These are the `tablet-px`, `phone-px` and `tall` of style.css, and have to change with them.
+const tablet_width = 1000
+const phone_width = 640
+const dock_needs_height = 500
+
 // In a narrow window the strip wraps, as a line of text does, and arcs run on into the next row.
 pub fn layout_for(width: Int, height: Int) -> Layout {
-  is_phone_on_its_side = height < 500 and width >= 640
-  if width >= 1000 or is_phone_on_its_side { return panorama }
-  Layout { columns: if width >= 640 { 17 } else { 11 }, sky: 150.0, thing_size: 25.0 }
+  is_phone = width < phone_width
+  is_phone_on_its_side = height < dock_needs_height and not is_phone
+  if width >= tablet_width or is_phone_on_its_side { return panorama }
+  Layout { columns: if is_phone { 11 } else { 17 }, sky: 150.0, thing_size: 25.0 }
 }
 
 pub fn Layout.wraps(self) -> Bool { self != panorama }

@@ -10,11 +10,18 @@
 /* A scroll stops on a whole pixel, so it needs a little to spare. */
 .strip, .calendar { scroll-margin-block: 2px calc(var(--dock-height) + 2px); }
 
-/* On a wide window the picture stops growing, and the ground runs on past its edges. */
+/* On a wide window the picture stops growing while the desk is still in sight below it, and the
+   ground runs on past its edges. */
 svg {
+  /* About what the masthead, the month's name and the desk take up, at the usual font. */
+  --height-of-the-rest: 338px;
+
+  /* About the shape of the calendar in one row, whose drawing is 1320 by 468. */
+  --width-to-height: 2.87;
+
   display: block;
   width: 100%;
-  max-width: clamp(1100px, (100dvh - 338px) * 2.87, 1900px);
+  max-width: clamp(1100px, (100dvh - var(--height-of-the-rest)) * var(--width-to-height), 1900px);
   margin-inline: auto;
   overflow: visible;
   user-select: none;
