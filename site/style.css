@@ -1,6 +1,7 @@
 @import "stet/look";
 
-/* This is only for @custom-variant and @variant. The page uses none of Tailwind's classes. */
+/* This is only for @custom-variant and @variant. The page uses none of Tailwind's classes, but
+   one of ours that had such a name, as `hidden` does, would get Tailwind's rule too. */
 @import "tailwindcss/utilities" source(none);
 
 @palette { color: #c2362b; gray: warm }
@@ -112,3 +113,6 @@ body { color: var(--ink); background: var(--paper); }
 h1, h2, h3 { font-family: var(--font-heading); letter-spacing: 0; }
 h3 { margin: 0 0 0.5rem; font-size: 1.2rem; font-weight: 700; }
 h3 small { color: var(--faded-ink); font-size: 0.95rem; font-style: italic; font-weight: 400; }
+
+/* With the look's `ghost small`, this makes the desk's lesser buttons. */
+.outlined { border: 1px solid var(--rule); color: var(--ink); }

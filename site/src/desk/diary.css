@@ -19,7 +19,6 @@ li + li { border-top: 1px dashed var(--rule); }
 
 .arrivals { margin: 0.5rem 0 0; font-size: 0.9rem; line-height: 1.35; }
 .offers { display: flex; flex-wrap: wrap; gap: 0.5rem; margin-top: 0.5rem; }
-.offers button { border: 1px solid var(--rule); color: var(--ink); }
 
 @variant laptop {
   .note { max-width: 5.2rem; }

@@ -25,8 +25,10 @@ pub view Diary(game: game) {
     </ul>
     <p class="arrivals">{wording.arrivals(game.puzzle)}</p>
     <div class="offers">
-      <ChangeButton class="ghost small" puzzle={game.puzzle}/>
-      if game.origin == :made { <CopyButton class="ghost small" puzzle={game.puzzle}/> }
+      <ChangeButton class="ghost small outlined" puzzle={game.puzzle}/>
+      if game.origin == :made {
+        <CopyButton class="ghost small outlined" puzzle={game.puzzle}/>
+      }
     </div>
   </section>
 }

@@ -1,6 +1,5 @@
 .hint { display: flex; flex-wrap: wrap; align-items: center; gap: 0 0.5rem; }
 
-button { border: 1px solid var(--rule); color: var(--ink); }
 p { margin: 0; font-size: 0.9rem; }
 
 b {

@@ -8,7 +8,7 @@ pub view Hint(solution: Pattern) {
 
   <div class="hint">
     <Button
-      class="ghost small"
+      class="ghost small outlined"
       is_spent={@revealed == solution.heights.size}
       on.press={@revealed += 1}
     >

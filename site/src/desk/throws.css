@@ -35,7 +35,7 @@ button { touch-action: manipulation; }
 .balance.balanced { color: var(--green); }
 
 .aids { display: flex; justify-content: space-between; align-items: center; gap: 0.3rem; margin-top: 0.4rem; }
-.best { flex: none; padding-inline: 0.4rem; border: 1px solid var(--rule); color: var(--ink); }
+.best { flex: none; padding-inline: 0.4rem; }
 
 .height:focus-visible { outline: none; }
 .tile:has(.height:focus-visible) { outline: 3px solid var(--red); outline-offset: 1px; }

@@ -54,7 +54,7 @@ pub view Throws(game: game) {
       <Hint solution={game.solution}/>
       if game.best is some(best) {
         <Button
-          class="best ghost small"
+          class="best ghost small outlined"
           is_spent={game.pattern == best}
           on.press={game.write(best, 0)}
         >

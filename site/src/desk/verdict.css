@@ -1,10 +1,8 @@
 .verdict { display: grid; gap: 0.5rem; }
 
-strong { font: 700 1.15rem / 1.25 var(--font-heading); }
-p { margin: 0.15rem 0 0; font-size: 0.92rem; line-height: 1.35; }
-
-.won strong { color: var(--green); font-size: 1.5rem; }
-.lost strong { color: var(--red); }
+.won { --headline-color: var(--green); }
+.lost { --headline-color: var(--red); }
+.won :global(strong) { font-size: 1.5rem; }
 
 .onward { justify-self: start; border-color: var(--green); background: var(--green); color: white; font-weight: 700; }
 .onward:hover { background: #1a5e32; }
@@ -22,6 +20,6 @@ p { margin: 0.15rem 0 0; font-size: 0.92rem; line-height: 1.35; }
 }
 
 @variant phone-px {
-  strong, .won strong { font-size: 1rem; }
-  p { margin: 0; font-size: 0.82rem; line-height: 1.25; }
+  .verdict :global(strong) { font-size: 1rem; }
+  .verdict :global(p) { margin: 0; font-size: 0.82rem; line-height: 1.25; }
 }

@@ -1,5 +1,6 @@
 // Says what to do, what's happening, or how it went.
 import icons { Icon }
+import ../announcement { Announcement, Detail }
 import ../dip { draw_ticket }
 import ../game { game }
 import ../links
@@ -23,10 +24,7 @@ pub view Verdict(game: game) {
   }
 
   <div class="verdict" class.won={game.is_won} class.lost={game.phase == :over and not game.is_won}>
-    <div class="report" role="status">
-      <strong>{@report.headline}</strong>
-      <p>{@report.detail}</p>
-    </div>
+    <Announcement report={@report}/>
     if game.is_won { <Onward game={game}/> }
   </div>
 }
@@ -45,6 +43,8 @@ view Onward(game: game) {
       <Icon name={icons.arrow_right}/>
     </a>
   } else {
-    <p class="year-end">"That's the whole year juggled, with {saved.star_count} of 12 stars."</p>
+    <Detail class="year-end">
+      "That's the whole year juggled, with {saved.star_count} of 12 stars."
+    </Detail>
   }
 }

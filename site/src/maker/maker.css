@@ -24,10 +24,8 @@ select { flex: 1 8rem; min-width: 0; background-color: var(--sheet); font-family
   background: var(--sheet);
 }
 
-strong { font: 700 1.15rem / 1.25 var(--font-heading); }
-p { margin: 0.15rem 0 0; font-size: 0.92rem; line-height: 1.35; }
-.good strong { color: var(--green); }
-.bad strong { color: var(--red); }
+.good { --headline-color: var(--green); }
+.bad { --headline-color: var(--red); }
 .offers { display: flex; flex-wrap: wrap; gap: 0.5rem; }
 
 @variant maker-two-columns {

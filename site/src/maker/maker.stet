@@ -1,5 +1,6 @@
 // The page on which a player makes a month.
 import icons { Icon }
+import ../announcement { Announcement }
 import ../links
 import ../rules/calendar { Month }
 import ../rules/judge { judge }
@@ -42,10 +43,7 @@ view Ruling(puzzle: Puzzle) {
     class.good={@can_be_played}
     class.bad={@judgment is not none and not @can_be_played}
   >
-    <div class="report" role="status">
-      <strong>{@report.headline}</strong>
-      <p>{@report.detail}</p>
-    </div>
+    <Announcement report={@report}/>
     if @can_be_played {
       <div class="offers">
         <a class="button primary" href={links.to_made_month(puzzle)}>
