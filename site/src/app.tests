@@ -1,8 +1,19 @@
-import test_tabs { css, open_tab }
-import ./helpers { Silence, open_puzzle }
+import test_tabs { css, open_tab, wait }
+import ./helpers { Silence, open_puzzle, press_all, verdict }
 import ./samples { january }
 
 with test_tabs, Speaker = Silence {}
+
+test "README.md's example wins January" {
+  tab = open_tab("/?month=january")
+  tab.set_frame_rate(4)
+  press_all(tab, "4 2 enter")
+  wait(11s)
+  expect verdict(tab)[0] == "A perfect month!"
+  expect tab.is_visible("January, won with the shortest list")
+  tab.click("On to February")
+  expect tab.texts(css("h2")) == ["February"]
+}
 
 test "January has its 31 days, and a tag under each appointment" {
   tab = open_tab("/")
