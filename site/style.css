@@ -30,7 +30,7 @@
 @custom-variant upright-phone (@media (width < 30em));
 @custom-variant upright-phone-px (@media (width < 480px));
 
-/* Below this, the start and skip buttons at full size would leave the slider under 100 pixels. */
+/* The start and skip buttons shrink, so that a slider of 100 pixels usually fits beside them. */
 @custom-variant small-phone (@media (width < 24.375em));
 @custom-variant small-phone-px (@media (width < 390px));
 

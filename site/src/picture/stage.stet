@@ -25,15 +25,15 @@ pub view Stage(game: game) {
   live month = game.puzzle.month
   live aim = aiming(game, @current_layout)
   live rows = @current_layout.rows(@month.last_date)
-  live controls = dock(@current_layout)
+  live bottom_dock = dock(@current_layout)
   live _follow =
-    following(game, @rows[game.today / @current_layout.columns], @controls, @window_size)
+    following(game, @rows[game.today / @current_layout.columns], @bottom_dock, @window_size)
 
   <div
     class="stage"
     role="img"
     aria-label="The calendar for {@month.title}"
-    style.--dock-height="{@controls.height}px"
+    style.--dock-height="{@bottom_dock.height}px"
   >
     for row in @rows { <StageRow game={game} aim={@aim} row={row}/> }
   </div>
