@@ -25,7 +25,7 @@ pub view Arrivals(puzzle: Puzzle, on.change: List<Arrival>) {
     >
       view fields(arrival, line) {
         <ArrivalFields
-          puzzle={puzzle}
+          month={puzzle.month}
           arrival={arrival}
           line={line}
           on.change={on.change(with_entry(puzzle.arrivals, line.place, value))}
@@ -35,7 +35,7 @@ pub view Arrivals(puzzle: Puzzle, on.change: List<Arrival>) {
   </section>
 }
 
-view ArrivalFields(puzzle: Puzzle, arrival: Arrival, line: Line, on.change: Arrival) {
+view ArrivalFields(month: Month, arrival: Arrival, line: Line, on.change: Arrival) {
   <ThingIcon thing={arrival.thing}/>
   <select
     id={line.id}
@@ -54,7 +54,7 @@ view ArrivalFields(puzzle: Puzzle, arrival: Arrival, line: Line, on.change: Arri
     value={arrival.date}
     on.change={on.change(Arrival { ..arrival, date: value })}
   >
-    <Dates month={puzzle.month} last={highest_throw}/>
+    <Dates month={month} last={highest_throw}/>
   </select>
 }
 
@@ -74,7 +74,8 @@ pub view Appointments(puzzle: Puzzle, on.change: List<Appointment>) {
     >
       view fields(appointment, line) {
         <AppointmentFields
-          puzzle={puzzle}
+          month={puzzle.month}
+          arrivals={puzzle.arrivals}
           appointment={appointment}
           line={line}
           on.change={on.change(with_entry(puzzle.appointments, line.place, value))}
@@ -85,7 +86,8 @@ pub view Appointments(puzzle: Puzzle, on.change: List<Appointment>) {
 }
 
 view AppointmentFields(
-  puzzle: Puzzle,
+  month: Month,
+  arrivals: [Arrival],
   appointment: Appointment,
   line: Line,
   on.change: Appointment,
@@ -99,7 +101,7 @@ view AppointmentFields(
     value={appointment.date}
     on.change={on.change(Appointment { ..appointment, date: value })}
   >
-    <Dates month={puzzle.month} last={31}/>
+    <Dates month={month} last={31}/>
   </select>
   <select
     aria-label="Thing for appointment {line.place + 1}"
@@ -109,7 +111,7 @@ view AppointmentFields(
     on.change={on.change(Appointment { ..appointment, thing: value })}
   >
     for thing in Thing.all {
-      if thing == appointment.thing or puzzle.arrivals.any(each => each.thing == thing) {
+      if thing == appointment.thing or arrivals.any(each => each.thing == thing) {
         <option value={thing.name}>{thing.noun}</option>
       }
     }
