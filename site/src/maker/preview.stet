@@ -21,7 +21,7 @@ pub view Preview(puzzle: Puzzle) {
 
 // A day has room for one tag, which is crossed if its entry breaks a limit.
 view Day(puzzle: Puzzle, row: Row, date: Int) {
-  <DayPage puzzle={puzzle} date={date}/>
+  <DayPage month={puzzle.month} arrivals={puzzle.arrivals} date={date}/>
   if puzzle.appointments.first_where(each => each.date == date) is some(appointment) {
     is_sound = limits.appointment_faults(puzzle, appointment).is_empty()
     <Tag

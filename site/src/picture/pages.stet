@@ -1,13 +1,20 @@
 // The calendar's pages, and the tags that hang from those with an appointment.
-import ../rules/puzzle { Appointment, Puzzle }
+import ../rules/calendar { Month }
+import ../rules/puzzle { Appointment, Arrival }
 import ../rules/replay { Status }
 import ../rules/run { Hand }
 import ./layout { Row, day_width, ground, page_height, x_of }
 import ./things { Drawing }
 
 // `hand` is none for a day that hasn't been played.
-pub view DayPage(puzzle: Puzzle, date: Int, hand: Hand? = none, is_today: Bool = false) {
-  live weekday = puzzle.month.weekday(date)
+pub view DayPage(
+  month: Month,
+  arrivals: [Arrival],
+  date: Int,
+  hand: Hand? = none,
+  is_today: Bool = false,
+) {
+  live weekday = month.weekday(date)
 
   <g
     class="page"
@@ -27,7 +34,7 @@ pub view DayPage(puzzle: Puzzle, date: Int, hand: Hand? = none, is_today: Bool =
         some(:empty) => <text class="note" y="3">"empty"</text>
         some(:double_catch) => <text class="note" y="3">"crash"</text>
         none => {
-          for place, arrival in puzzle.arrivals if arrival.date == date key place {
+          for place, arrival in arrivals if arrival.date == date key place {
             <g class="expected"><Drawing thing={arrival.thing} scale={0.72}/></g>
           }
         }

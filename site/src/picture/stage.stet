@@ -57,7 +57,8 @@ view StageRow(game: game, aim: aiming, row: Row) {
       for date in 1..=@month.last_date if row.has(date) {
         <Disc game={game} date={date}/>
         <DayPage
-          puzzle={game.puzzle}
+          month={@month}
+          arrivals={game.puzzle.arrivals}
           date={date}
           hand={hand_on(game.run, date, game.today)}
           is_today={date == game.today}
